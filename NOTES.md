@@ -1,0 +1,27 @@
+# Notes
+
+## Open questions about the spec
+- **What makes a release conditional?** The spec doesn't say. Here it's a release that satisfies
+  every reach that the fish can get to at normal level, but not one that they can get to in a flood.
+  The condition is to screen the flood crossings that the decision lists, and the release isn't
+  cleared until that's done. An owner who doesn't accept screens should read it as refused.
+- **Should a missing or lapsed certificate be only conditional?** Here it counts like any other
+  breach, so it refuses a release, which is the safer reading.
+- **What does a protected population demand?** Here it always keeps out fertile fish of any strain
+  but its own. Sterile fish may reach it unless its own conditions say otherwise.
+- **Which reach decides an allowed release?** Here it's the nearest that has any conditions, looking
+  at normal level first and then in flood. If there's none, it's the release site.
+
+## Rules that must always hold
+1. No release is allowed if its fish could get to a reach whose conditions they don't meet, at
+   normal level or in a flood.
+2. No release is held back by a reach that its fish can't get to, or whose conditions they meet.
+3. A barrier that blocks upstream travel never blocks downstream travel unless it's marked so.
+4. Every reported path starts at the release site, ends at the deciding reach, and uses only real
+   connections, in a direction that fish can swim.
+5. A mixed lot qualifies only if all its sources do.
+6. Once a conditional release's crossings are screened, its fish can't get to any reach whose
+   conditions they don't meet.
+7. A slip in the input, such as a misspelled name or field, never drops a protection silently.
+
+## Other rules
