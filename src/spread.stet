@@ -1,0 +1,185 @@
+// Where released fish can get to, and by which path.
+import ./network { Level, Network, ReachId, Step }
+
+// The waters that fish can get to from one reach, at one level.
+pub type Spread {
+  pub readonly start: ReachId,
+  // The reaches that they get to, nearest first.
+  pub readonly reaches: List<ReachId>,
+  // How they first get to each reach of the network, or none if they can't.
+  arrivals: List<Arrival?>,
+}
+  claim is_tree(@start, @arrivals)
+  claim every reach in @reaches { has_arrived(@arrivals, reach) }
+  claim every reach in 0..@arrivals.size {
+    if has_arrived(@arrivals, reach) { @reaches.has(reach) }
+  }
+
+// `rank` is the reach's position in the order of arrival. Only the start has no step.
+data Arrival { rank: Size, step: Step? }
+
+spec fn has_arrived(arrivals: [Arrival?], reach: ReachId) -> Bool {
+  reach < arrivals.size and arrivals[reach] is not none
+}
+
+// Fish come to each reach from one that they got to earlier, so the steps lead back to the start.
+spec fn is_tree(start: ReachId, arrivals: [Arrival?]) -> Bool {
+  has_arrived(arrivals, start) and every reach in 0..arrivals.size {
+    if arrivals[reach] is some(arrival) {
+      if arrival.step is some(step) {
+        step.to == reach
+          and step.from < arrivals.size
+          and arrivals[step.from] is some(earlier)
+          and earlier.rank < arrival.rank
+      } else {
+        reach == start
+      }
+    }
+  }
+}
+
+// Whether fish can take these steps one after another, and so get from one reach to the other.
+pub spec fn is_path(
+  network: Network,
+  level: Level,
+  from: ReachId,
+  steps: [Step],
+  to: ReachId,
+) -> Bool {
+  last = steps.last() else return from == to
+  last.to == to
+    and network.can_swim(last, level)
+    and is_path(network, level, from, steps[..steps.size - 1], last.from)
+}
+
+// Whether the spread takes only steps that fish can swim, and leaves none of those out.
+pub spec fn Spread.is_of(self, network: Network, level: Level) -> Bool {
+  @arrivals.size == network.exits.size
+    and (every arrival in @arrivals {
+      if arrival is some(Arrival { step: some(step), .. }) { network.can_swim(step, level) }
+    })
+    and every step: Step {
+      if network.can_swim(step, level) and @has(step.from) { @has(step.to) }
+    }
+}
+
+// Searches breadth first.
+pub fn Spread.new(network: Network, start: ReachId, level: Level) -> Spread {
+  require start < network.reach_count()
+  claim result.start == start and result.is_of(network, level)
+
+  var arrivals = List<Arrival?>.filled(network.reach_count(), none)
+  arrivals[start] = Arrival { rank: 0, step: none }
+  var reaches: List<ReachId> = [start], next = 0
+  while next < reaches.size {
+    invariant 0 <= next <= reaches.size and is_search(network, level, start, reaches, arrivals)
+    invariant every rank in 0..next { is_explored(network, level, arrivals, reaches[rank]) }
+
+    from = reaches[next]
+    for done, step in network.exits[from] {
+      invariant next < reaches.size and reaches[next] == from
+      invariant is_search(network, level, start, reaches, arrivals)
+      invariant every rank in 0..next { is_explored(network, level, arrivals, reaches[rank]) }
+      invariant every tried in network.exits[from][..done] {
+        if network.can_swim(tried, level) { has_arrived(arrivals, tried.to) }
+      }
+
+      if arrivals[step.to] is none and network.is_open(step, level) {
+        arrivals[step.to] = Arrival { rank: reaches.size, step }
+        reaches.push(step.to)
+      }
+    }
+
+    next += 1
+  }
+
+  Spread { start, reaches, arrivals }
+}
+
+// What holds all through the search.
+spec fn is_search(
+  network: Network,
+  level: Level,
+  start: ReachId,
+  reaches: [ReachId],
+  arrivals: [Arrival?],
+) -> Bool {
+  arrivals.size == network.exits.size
+    and is_tree(start, arrivals)
+    and (every reach in reaches { has_arrived(arrivals, reach) })
+    and every reach in 0..arrivals.size {
+      if arrivals[reach] is some(arrival) {
+        arrival.rank < reaches.size
+          and reaches[arrival.rank] == reach
+          and if arrival.step is some(step) { network.can_swim(step, level) }
+      }
+    }
+}
+
+spec fn is_explored(network: Network, level: Level, arrivals: [Arrival?], reach: ReachId) -> Bool {
+  reach < network.exits.size and every step in network.exits[reach] {
+    if network.can_swim(step, level) { has_arrived(arrivals, step.to) }
+  }
+}
+
+pub fn Spread.has(self, reach: ReachId) -> Bool {
+  claim result == @reaches.has(reach)
+
+  reach < @arrivals.size and @arrivals[reach] is not none
+}
+
+// The last step of the path to a reach that the fish get to. The start has none.
+pub fn Spread.step_into(self, reach: ReachId) -> Step? { @arrivals[reach]?.step }
+
+// A path with the fewest steps from the start to a reach that the fish get to.
+pub fn Spread.path_to(self, reach: ReachId) -> List<Step> {
+  require @has(reach)
+  claim result == @traced(reach)
+
+  var backward = List<Step>(), at = reach
+  while @step_into(at) is some(step) {
+    invariant has_arrived(@arrivals, at) and @traced(reach) == @traced(at) + backward.reversed()
+
+    backward.push(step)
+    at = step.from
+  }
+
+  backward.reversed()
+}
+
+pub spec fn Spread.traced(self, reach: ReachId) -> [Step] {
+  decreases @rank_of(reach)
+
+  if reach >= @arrivals.size { return [] }
+  some(Arrival { step: some(step), .. }) = @arrivals[reach] else return []
+  @traced(step.from) + [step]
+}
+
+spec fn Spread.rank_of(self, reach: ReachId) -> Int {
+  if reach < @arrivals.size and @arrivals[reach] is some(arrival) { arrival.rank } else { 0 }
+}
+
+// Every reach in the spread is one that fish can really get to, by the path that's given for it.
+pub proof fn paths_are_real(spread: Spread, network: Network, level: Level, reach: ReachId) {
+  require spread.is_of(network, level) and spread.has(reach)
+  claim is_path(network, level, spread.start, spread.traced(reach), reach)
+  decreases spread.rank_of(reach)
+
+  if spread.step_into(reach) is some(step) { paths_are_real(spread, network, level, step.from) }
+}
+
+// No path leads out of the spread.
+pub proof fn no_reach_is_missed(
+  spread: Spread,
+  network: Network,
+  level: Level,
+  steps: [Step],
+  reach: ReachId,
+) {
+  require spread.is_of(network, level) and is_path(network, level, spread.start, steps, reach)
+  claim spread.has(reach)
+
+  if steps.last() is some(last) {
+    no_reach_is_missed(spread, network, level, steps[..steps.size - 1], last.from)
+  }
+}
