@@ -1,0 +1,37 @@
+// The hatchery's fish.
+import time { Date }
+
+pub type Fertility = fertile | sterile
+
+// Says that fish are free of a disease, from the day that it's issued through the day it expires.
+pub data Certificate { disease: Text, issued: Date, expires: Date }
+  where issued <= expires, "expires before it's issued"
+
+// Fish that share a strain, a fertility and a set of certificates.
+pub data Source { name: Text, strain: Text, fertility: Fertility, certificates: List<Certificate> }
+
+// Fish that are released together. A lot with no sources would pass every test, so there's none.
+pub type Lot { pub readonly name: Text, pub readonly sources: Set<Source> }
+  claim not @sources.is_empty()
+
+pub fn Lot.of(take source: Source) -> Lot {
+  claim every other: Source { result.sources.has(other) == (other == old source) }
+
+  Lot { name: source.name, sources: Set.of([source]) }
+}
+
+// The parts may be mixes themselves. A source that several of them share is kept once.
+pub fn Lot.mix(name: Str, parts: [Lot]) -> Lot {
+  require not parts.is_empty()
+  claim every source: Source {
+    result.sources.has(source) == any part in parts { part.sources.has(source) }
+  }
+
+  var sources = Set<Source>()
+  for part in parts { sources.add_all(part.sources) }
+  Lot { name, sources }
+}
+
+pub fn Source.is_certified(self, disease: Str, date: Date) -> Bool {
+  @certificates.any(each => each.disease == disease and each.issued <= date <= each.expires)
+}
