@@ -1,0 +1,105 @@
+// What a reach demands of the fish that get to it.
+import time { Date }
+import ./lots { Lot, Source }
+
+pub data Conditions {
+  // The only strains that are permitted. None permits any, and an empty list permits no fish.
+  strains: List<Text>? = none,
+  sterile_only: Bool = false,
+  // The diseases that fish have to be certified free of on the day of their release.
+  certificates: List<Text> = [],
+}
+
+// Protected native fish. Whatever their conditions say, no other strain may breed with them.
+pub data Population { name: Text, strain: Text, conditions: Conditions = Conditions {} }
+
+pub data Reach {
+  name: Text,
+  conditions: Conditions = Conditions {},
+  populations: List<Frozen<Population>> = [],
+}
+
+pub type Fault =
+  | strain_not_permitted
+  | not_sterile
+  | not_certified(disease: Text)
+  | could_interbreed
+
+// One source's failure to meet one condition. With no population, the condition is the reach's own.
+pub data Breach { source: Text, population: Text?, fault: Fault }
+
+// The next three functions state the rules for the claims, and share no code with what applies
+// them.
+pub spec fn qualifies(lot: Lot, reach: Reach, date: Date) -> Bool {
+  every source in lot.sources { is_welcome(source, reach, date) }
+}
+
+pub spec fn is_welcome(source: Source, reach: Reach, date: Date) -> Bool {
+  meets(source, reach.conditions, date) and every population in reach.populations {
+    meets(source, population.conditions, date)
+      and (source.fertility is :sterile or source.strain == population.strain)
+  }
+}
+
+pub spec fn meets(source: Source, conditions: Conditions, date: Date) -> Bool {
+  (if conditions.strains is some(permitted) { permitted.has(source.strain) })
+    and (if conditions.sterile_only { source.fertility is :sterile })
+    and every disease in conditions.certificates {
+      any held in source.certificates {
+        held.disease == disease and held.issued <= date and date <= held.expires
+      }
+    }
+}
+
+// Everything that keeps the lot out of this reach, if it's released on that date.
+pub fn Reach.breaches(self, lot: Lot, date: Date) -> List<Breach> {
+  claim result.is_empty() == qualifies(lot, self, date)
+
+  var breaches = List<Breach>()
+  for source in lot.sources {
+    for fault in @conditions.faults(source, date) {
+      breaches.push(Breach { source: source.name, population: none, fault })
+    }
+
+    for population in @populations {
+      for fault in population.faults(source, date) {
+        breaches.push(Breach { source: source.name, population: population.name, fault })
+      }
+    }
+  }
+
+  breaches
+}
+
+pub fn Reach.has_conditions(self) -> Bool {
+  @conditions != Conditions {} or not @populations.is_empty()
+}
+
+fn Population.faults(self, source: Source, date: Date) -> List<Fault> {
+  var faults = @conditions.faults(source, date)
+  if source.fertility is :fertile and source.strain != @strain { faults.push(:could_interbreed) }
+  faults
+}
+
+fn Conditions.faults(self, source: Source, date: Date) -> List<Fault> {
+  claim result.is_empty() == meets(source, self, date)
+
+  var faults = List<Fault>()
+  if @strains is some(permitted) and not permitted.has(source.strain) {
+    faults.push(:strain_not_permitted)
+  }
+
+  if @sterile_only and source.fertility is :fertile { faults.push(:not_sterile) }
+  for disease in @certificates {
+    if not source.is_certified(disease, date) { faults.push(:not_certified(disease)) }
+  }
+
+  faults
+}
+
+// Mixing neither hides a source that a reach would refuse, nor spoils a lot that it would take.
+pub proof fn mix_qualifies_as_its_parts_do(name: Str, parts: [Lot], reach: Reach, date: Date) {
+  require not parts.is_empty()
+  claim qualifies(Lot.mix(name, parts), reach, date)
+    == every part in parts { qualifies(part, reach, date) }
+}
