@@ -25,3 +25,6 @@
 7. A slip in the input, such as a misspelled name or field, never drops a protection silently.
 
 ## Other rules
+- Names of reaches, lots, strains and diseases are compared exactly, including case and spaces.
+- Two reaches can't share a name, a reach can't be connected to itself, and a population has to
+  live in at least one reach.

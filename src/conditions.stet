@@ -1,8 +1,9 @@
 // What a reach demands of the fish that get to it.
+import json { Json }
 import time { Date }
 import ./lots { Lot, Source }
 
-pub data Conditions {
+pub data Conditions is Json {
   // The only strains that are permitted. None permits any, and an empty list permits no fish.
   strains: List<Text>? = none,
   sterile_only: Bool = false,

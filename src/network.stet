@@ -1,4 +1,5 @@
 // How reaches are joined, and which way fish can swim between them.
+import json { Json }
 
 // A reach's position in the river's list of reaches.
 pub type ReachId = Size
@@ -11,7 +12,7 @@ pub type Direction = upstream | downstream
 pub type Passage = passable | flood_only | blocked
 
 // A dam or a waterfall. Fish wash down over most of those that they can't climb.
-pub data Barrier { name: Text, upstream: Passage, downstream: Passage = :passable }
+pub data Barrier is Json { name: Text, upstream: Passage, downstream: Passage = :passable }
 
 // Water flows from the `upstream` reach into the `downstream` one.
 pub data Connection { upstream: ReachId, downstream: ReachId, barrier: Barrier? = none }
