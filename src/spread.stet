@@ -4,6 +4,7 @@ import ./network { Level, Network, ReachId, Step }
 // The waters that fish can get to from one reach, at one level.
 pub type Spread {
   pub readonly start: ReachId,
+  pub readonly level: Level,
   // The reaches that they get to, nearest first.
   pub readonly reaches: List<ReachId>,
   // How they first get to each reach of the network, or none if they can't.
@@ -53,20 +54,20 @@ pub spec fn is_path(
 }
 
 // Whether the spread takes only steps that fish can swim, and leaves none of those out.
-pub spec fn Spread.is_of(self, network: Network, level: Level) -> Bool {
+pub spec fn Spread.is_of(self, network: Network) -> Bool {
   @arrivals.size == network.exits.size
     and (every arrival in @arrivals {
-      if arrival is some(Arrival { step: some(step), .. }) { network.can_swim(step, level) }
+      if arrival is some(Arrival { step: some(step), .. }) { network.can_swim(step, @level) }
     })
     and every step: Step {
-      if network.can_swim(step, level) and @has(step.from) { @has(step.to) }
+      if network.can_swim(step, @level) and @has(step.from) { @has(step.to) }
     }
 }
 
 // Searches breadth first.
 pub fn Spread.new(network: Network, start: ReachId, level: Level) -> Spread {
   require start < network.reach_count()
-  claim result.start == start and result.is_of(network, level)
+  claim result.start == start and result.level == level and result.is_of(network)
 
   var arrivals = List<Arrival?>.filled(network.reach_count(), none)
   arrivals[start] = Arrival { rank: 0, step: none }
@@ -93,7 +94,7 @@ pub fn Spread.new(network: Network, start: ReachId, level: Level) -> Spread {
     next += 1
   }
 
-  Spread { start, reaches, arrivals }
+  Spread { start, level, reaches, arrivals }
 }
 
 // What holds all through the search.
@@ -160,26 +161,23 @@ spec fn Spread.rank_of(self, reach: ReachId) -> Int {
 }
 
 // Every reach in the spread is one that fish can really get to, by the path that's given for it.
-pub proof fn paths_are_real(spread: Spread, network: Network, level: Level, reach: ReachId) {
-  require spread.is_of(network, level) and spread.has(reach)
-  claim is_path(network, level, spread.start, spread.traced(reach), reach)
+pub proof fn paths_are_real(spread: Spread, network: Network, reach: ReachId) {
+  require spread.is_of(network) and spread.has(reach)
+
+  about spread.is_of(network), spread.traced(reach)
+  claim is_path(network, spread.level, spread.start, spread.traced(reach), reach)
+
   decreases spread.rank_of(reach)
 
-  if spread.step_into(reach) is some(step) { paths_are_real(spread, network, level, step.from) }
+  if spread.step_into(reach) is some(step) { paths_are_real(spread, network, step.from) }
 }
 
 // No path leads out of the spread.
-pub proof fn no_reach_is_missed(
-  spread: Spread,
-  network: Network,
-  level: Level,
-  steps: [Step],
-  reach: ReachId,
-) {
-  require spread.is_of(network, level) and is_path(network, level, spread.start, steps, reach)
+pub proof fn no_reach_is_missed(spread: Spread, network: Network, steps: [Step], reach: ReachId) {
+  require spread.is_of(network) and is_path(network, spread.level, spread.start, steps, reach)
   claim spread.has(reach)
 
   if steps.last() is some(last) {
-    no_reach_is_missed(spread, network, level, steps[..steps.size - 1], last.from)
+    no_reach_is_missed(spread, network, steps[..steps.size - 1], last.from)
   }
 }

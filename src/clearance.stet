@@ -1,0 +1,116 @@
+// Decides whether a lot may be released into a reach.
+import time { Date }
+import ./conditions { Breach, qualifies }
+import ./lots { Lot }
+import ./network { Level, ReachId, Step }
+import ./river { River }
+import ./spread { Spread, is_path, no_reach_is_missed, paths_are_real }
+
+pub data Release { lot: Frozen<Lot>, site: ReachId, date: Date }
+
+pub type Verdict =
+  | allowed      // The lot qualifies for every reach that it can get to, even in a flood.
+  | conditional  // It does at normal level, but not in a flood.
+  | refused      // It doesn't even at normal level.
+
+pub data Decision {
+  verdict: Verdict,
+  // The nearest reach that objects. For an allowed release it's the nearest that has conditions, or
+  // else the site.
+  deciding_reach: ReachId,
+  // How fish get from the site to that reach, and the lowest level at which they can.
+  path: List<Step>,
+  level: Level,
+  // The conditions that the lot doesn't meet there.
+  breaches: List<Breach> = [],
+  // The other reaches that object at that level, nearest first.
+  other_objectors: List<ReachId> = [],
+}
+
+// A path of any length, with the reach that it ends at.
+pub spec data Swim { steps: List<Step>, end: ReachId }
+
+// Whether the released fish can swim this way, and so get to a reach that they don't qualify for.
+pub spec fn does_harm(river: River, release: Release, level: Level, swim: Swim) -> Bool {
+  is_path(river.network, level, release.site, swim.steps, swim.end)
+    and river.reaches.get(swim.end) is some(reach)
+    and not qualifies(release.lot, reach, release.date)
+}
+
+pub spec fn is_harmless(river: River, release: Release, level: Level) -> Bool {
+  every swim: Swim { not does_harm(river, release, level, swim) }
+}
+
+pub fn decide(river: River, release: Release) -> Decision {
+  require release.site < river.reaches.size
+  claim (result.verdict is :allowed)
+    == (is_harmless(river, release, :normal) and is_harmless(river, release, :flood))
+  claim (result.verdict is :refused) == not is_harmless(river, release, :normal)
+  claim is_path(river.network, result.level, release.site, result.path, result.deciding_reach)
+  claim if result.verdict is :refused { result.level is :normal }
+  claim (result.verdict is :allowed)
+    == qualifies(release.lot, river.reaches[result.deciding_reach], release.date)
+
+  normal = Spread.new(river.network, release.site, :normal)
+  normal_objectors = find_objectors(river, release, normal)
+  if not normal_objectors.is_empty() { return refuse(river, release, normal, normal_objectors) }
+
+  flood = Spread.new(river.network, release.site, :flood)
+  flood_objectors = find_objectors(river, release, flood)
+  if not flood_objectors.is_empty() {
+    return Decision { ..refuse(river, release, flood, flood_objectors), verdict: :conditional }
+  }
+
+  if nearest_with_conditions(river, normal) is some(id) { return allow(normal, id) }
+  if nearest_with_conditions(river, flood) is some(id) { return allow(flood, id) }
+  allow(normal, release.site)
+}
+
+// The reaches in the spread that the lot doesn't qualify for, nearest first.
+fn find_objectors(river: River, release: Release, spread: Spread) -> List<ReachId> {
+  proved require spread.start == release.site and spread.is_of(river.network)
+  claim every id in result { spread.has(id) and id < river.reaches.size }
+  claim every id, reach in river.reaches {
+    result.has(id) == (spread.has(id) and not qualifies(release.lot, reach, release.date))
+  }
+
+  claim result.is_empty() == is_harmless(river, release, spread.level)
+
+  objectors = spread.reaches.filter(id => not breaches_at(river, release, id).is_empty())
+
+  prove every swim: Swim {
+    if does_harm(river, release, spread.level, swim) { objectors.has(swim.end) }
+  } by {
+    no_reach_is_missed(spread, river.network, swim.steps, swim.end)
+  }
+
+  prove if objectors.first() is some(end) {
+    does_harm(river, release, spread.level, Swim { steps: spread.traced(end), end })
+  }
+
+  objectors
+}
+
+fn breaches_at(river: River, release: Release, id: ReachId) -> List<Breach> {
+  river.reaches[id].breaches(release.lot, release.date)
+}
+
+fn nearest_with_conditions(river: River, spread: Spread) -> ReachId? {
+  spread.reaches.first_where(id => river.reaches[id].has_conditions())
+}
+
+fn refuse(river: River, release: Release, spread: Spread, objectors: [ReachId]) -> Decision {
+  nearest = objectors[0]
+  Decision {
+    verdict: :refused,
+    deciding_reach: nearest,
+    path: spread.path_to(nearest),
+    level: spread.level,
+    breaches: breaches_at(river, release, nearest),
+    other_objectors: copy objectors[1..],
+  }
+}
+
+fn allow(spread: Spread, id: ReachId) -> Decision {
+  Decision { verdict: :allowed, deciding_reach: id, path: spread.path_to(id), level: spread.level }
+}
