@@ -28,3 +28,7 @@
 - Names of reaches, lots, strains and diseases are compared exactly, including case and spaces.
 - Two reaches can't share a name, a reach can't be connected to itself, and a population has to
   live in at least one reach.
+- The screens that a conditional release needs are at the edge of the waters that the fish get to at
+  normal level, even if fewer screens farther away would do.
+- "Nearest" counts connections. A tie goes to the connection that's listed first, counting from the
+  release site.

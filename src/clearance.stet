@@ -4,7 +4,8 @@ import ./conditions { Breach, qualifies }
 import ./lots { Lot }
 import ./network { Level, ReachId, Step }
 import ./river { River }
-import ./spread { Spread, is_path, no_reach_is_missed, paths_are_real }
+import ./screens { find_screens }
+import ./spread { Spread, Swim, is_path, no_reach_is_missed }
 
 pub data Release { lot: Frozen<Lot>, site: ReachId, date: Date }
 
@@ -25,10 +26,9 @@ pub data Decision {
   breaches: List<Breach> = [],
   // The other reaches that object at that level, nearest first.
   other_objectors: List<ReachId> = [],
+  // The flood crossings that all have to be closed to fish before a conditional release.
+  screens: List<Step> = [],
 }
-
-// A path of any length, with the reach that it ends at.
-pub spec data Swim { steps: List<Step>, end: ReachId }
 
 // Whether the released fish can swim this way, and so get to a reach that they don't qualify for.
 pub spec fn does_harm(river: River, release: Release, level: Level, swim: Swim) -> Bool {
@@ -51,6 +51,19 @@ pub fn decide(river: River, release: Release) -> Decision {
   claim (result.verdict is :allowed)
     == qualifies(release.lot, river.reaches[result.deciding_reach], release.date)
 
+  // Every way to do harm goes through a screen, and no screen is in the way at normal level.
+  claim if result.verdict is :conditional {
+    every swim: Swim {
+      if does_harm(river, release, :flood, swim) {
+        any step in swim.steps { result.screens.has(step) }
+      }
+    }
+  }
+
+  claim every screen in result.screens {
+    river.network.can_swim(screen, :flood) and not river.network.can_swim(screen, :normal)
+  }
+
   normal = Spread.new(river.network, release.site, :normal)
   normal_objectors = find_objectors(river, release, normal)
   if not normal_objectors.is_empty() { return refuse(river, release, normal, normal_objectors) }
@@ -58,7 +71,9 @@ pub fn decide(river: River, release: Release) -> Decision {
   flood = Spread.new(river.network, release.site, :flood)
   flood_objectors = find_objectors(river, release, flood)
   if not flood_objectors.is_empty() {
-    return Decision { ..refuse(river, release, flood, flood_objectors), verdict: :conditional }
+    refusal = refuse(river, release, flood, flood_objectors)
+    screens = find_screens(river.network, normal, flood_objectors)
+    return Decision { ..refusal, verdict: :conditional, screens }
   }
 
   if nearest_with_conditions(river, normal) is some(id) { return allow(normal, id) }
@@ -72,6 +87,10 @@ fn find_objectors(river: River, release: Release, spread: Spread) -> List<ReachI
   claim every id in result { spread.has(id) and id < river.reaches.size }
   claim every id, reach in river.reaches {
     result.has(id) == (spread.has(id) and not qualifies(release.lot, reach, release.date))
+  }
+
+  claim every swim: Swim {
+    if does_harm(river, release, spread.level, swim) { result.has(swim.end) }
   }
 
   claim result.is_empty() == is_harmless(river, release, spread.level)

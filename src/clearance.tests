@@ -55,6 +55,7 @@ test "a release that only a flood takes to objecting reaches is conditional" {
   expect decision.verdict == :conditional and decision.level == :flood
   expect names_along(river, decision) == ["Middle", "Top"]
   expect decision.other_objectors == [river.find("Side")]
+  expect decision.screens.map(step => river.reaches[step.to].name) == ["Top", "Side"]
 }
 
 test "an objection at normal level decides, even if a flood's is as near" {

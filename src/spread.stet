@@ -39,6 +39,9 @@ spec fn is_tree(start: ReachId, arrivals: [Arrival?]) -> Bool {
   }
 }
 
+// A path of any length, with the reach that it ends at.
+pub spec data Swim { steps: List<Step>, end: ReachId }
+
 // Whether fish can take these steps one after another, and so get from one reach to the other.
 pub spec fn is_path(
   network: Network,
