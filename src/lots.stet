@@ -1,4 +1,5 @@
 // The hatchery's fish.
+import json { Json }
 import time { Date }
 
 pub type Fertility = fertile | sterile
@@ -8,7 +9,12 @@ pub data Certificate { disease: Text, issued: Date, expires: Date }
   where issued <= expires, "expires before it's issued"
 
 // Fish that share a strain, a fertility and a set of certificates.
-pub data Source { name: Text, strain: Text, fertility: Fertility, certificates: List<Certificate> }
+pub data Source is Json {
+  name: Text,
+  strain: Text,
+  fertility: Fertility,
+  certificates: List<Certificate>,
+}
 
 // Fish that are released together. A lot with no sources would pass every test, so there's none.
 pub type Lot { pub readonly name: Text, pub readonly sources: Set<Source> }

@@ -1,0 +1,52 @@
+import ./river { RiverError }
+import ./samples { day }
+
+const plan = `
+  {
+    "lots": [
+      {"name": "A", "strain": "rainbow", "fertility": "sterile", "certificates": []},
+      {
+        "name": "B", "strain": "brown", "fertility": "fertile",
+        "certificates": [{"disease": "IPN", "issued": "2027-01-01", "expires": "2027-06-30"}]
+      }
+    ],
+    "mixes": [{"name": "Outer", "of": ["A", "Inner"]}, {"name": "Inner", "of": ["B"]}],
+    "releases": [{"lot": "Outer", "reach": "Lake", "date": "2027-04-15"}]
+  }
+  `
+
+fn resolve(text: Str) -> List<Release> {
+  survey = `{"reaches": [{"name": "Top"}, {"name": "Lake"}], "connections": [], "populations": []}`
+  Plan.from_json(text).resolve(River.from_json(survey))
+}
+
+fn resolve_with(before: Str, after: Str) -> List<Release> { resolve(plan.replace(before, after)) }
+
+test "a mix has the sources of a mix that's listed after it" {
+  [release] = resolve(plan) else panic("the plan has one release")
+  expect release.lot.name == "Outer" and release.site == 1 and release.date == day("2027-04-15")
+  expect release.lot.sources.map(source => source.name) == ["A", "B"]
+}
+
+test "a slip in a name is refused" {
+  expect resolve_with(`"name": "B"`, `"name": "A"`) fails PlanError.duplicate_lot("A")
+  expect resolve_with(`"name": "Inner"`, `"name": "B"`) fails PlanError.duplicate_lot("B")
+  expect resolve_with(`["B"]`, `["B", "C"]`) fails PlanError.unknown_lot("C")
+  expect resolve_with(`"lot": "Outer"`, `"lot": "Out"`) fails PlanError.unknown_lot("Out")
+  expect resolve_with("Lake", "Loch") fails RiverError.unknown_reach("Loch")
+}
+
+test "a mix can't be empty, or contain itself" {
+  expect resolve_with(`["B"]`, "[]") fails PlanError.empty_mix("Inner")
+  expect resolve_with(`["B"]`, `["B", "Inner"]`) fails PlanError.mix_contains_itself("Inner")
+  expect resolve_with(`["B"]`, `["Outer"]`) fails PlanError.mix_contains_itself(_)
+}
+
+test "a lot has to say whether it's fertile" {
+  expect resolve_with(`"fertility": "sterile",`, "") fails json.Error { .. }
+}
+
+test "an impossible date or certificate is refused" {
+  expect resolve_with("2027-04-15", "2027-02-30") fails json.Error { .. }
+  expect resolve_with("2027-06-30", "2026-12-31") fails json.Error { .. }
+}
