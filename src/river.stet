@@ -65,6 +65,8 @@ pub fn River.from_json(text: [u8]) -> River { River.new(json.decode_strict<Surve
 
 pub fn River.find(self, name: Str) -> ReachId { find_in(@ids, name) }
 
+pub fn River.name_of(self, id: ReachId) -> Str { @reaches[id].name }
+
 fn find_in(ids: Map<Text, ReachId>, name: Str) -> ReachId {
   ids.get(name) else fail RiverError.unknown_reach(name)
 }

@@ -1,0 +1,55 @@
+// Words the library's answers for a person to read.
+import printf
+import ./clearance { Decision, Release }
+import ./conditions { Breach }
+import ./network { Level, Step }
+import ./river { River }
+
+pub fn describe_decision(river: River, release: Release, decision: Decision) -> Text {
+  verdict = decision.verdict.name.upper_ascii()
+  site = river.name_of(release.site)
+  var lines: List<Text> = [
+    "{verdict}: {release.lot.name} into {site} on {release.date}",
+    "  Deciding reach: {river.name_of(decision.deciding_reach)}, {describe_level(decision.level)}",
+    "  Path: {site}",
+  ]
+
+  for step in decision.path { lines.push("    {describe_step(river, step)}") }
+  for breach in decision.breaches { lines.push("  Not met: {describe_breach(breach)}") }
+  for id in decision.other_objectors { lines.push("  Also objecting: {river.name_of(id)}") }
+  for step in decision.screens {
+    lines.push("  Screen first: from {river.name_of(step.from)} {describe_step(river, step)}")
+  }
+
+  join_lines(lines)
+}
+
+table describe_level(level: Level) -> Str {
+  :normal => "at normal level"
+  :flood  => "in a flood"
+}
+
+// For example, "upstream past Mill Weir (flood only) to Spring Creek".
+fn describe_step(river: River, step: Step) -> Text {
+  var text = "{step.direction.name}"
+  if river.network.barrier_on(step) is some(barrier) { text.add(" past {barrier.name}") }
+  if not river.network.is_open(step, :normal) { text.add(" (flood only)") }
+  "{text} to {river.name_of(step.to)}"
+}
+
+fn describe_breach(breach: Breach) -> Text {
+  problem = match breach.fault {
+    :strain_not_permitted => "isn't of a permitted strain"
+    :not_sterile => "isn't sterile"
+    :not_certified(disease) => "has no current certificate for {disease}"
+    :could_interbreed => "is fertile and not of the native strain"
+  }
+
+  protecting = if breach.population is some(name) { " (protecting {name})" } else { "" }
+  "{breach.source} {problem}{protecting}"
+}
+
+// A name could hold a line break or an escape, and so pass for a verdict of its own.
+fn join_lines(lines: [Text]) -> Text {
+  lines.map(line => printf.replace_control_chars(line) + "\n").join("")
+}
