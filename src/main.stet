@@ -10,6 +10,7 @@ import ./text_report
 // Decides which hatchery fish may be released into which waters.
 type Command =
   | check(river: cli.File, plan: cli.File)  // decide each release in a plan
+  | waters(river: cli.File, reach: Text)    // list the waters that fish can get to from a reach
 
 Command is cli.Cli
 
@@ -36,6 +37,12 @@ fn run(command: Command) -> Outcome {
     :check(river_file, plan_file) => {
       river = read_river(river_file)
       check_releases(river, read_releases(plan_file, river))
+    }
+    :waters(river_file, reach) => {
+      river = read_river(river_file)
+      site = river.find(reach) catch e { fail bad_input("{river_file}: {e}") }
+      print(text_report.describe_waters(river, site))
+      :done
     }
   }
 }

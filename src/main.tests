@@ -76,6 +76,26 @@ test "bad input decides nothing, and the message names the file" with scenarios 
   })
 }
 
+test "waters lists what's in reach at each level" with scenarios {
+  with_tool(() => {
+    expect run_command("waters river Reservoir") == CommandResult {
+      stdout: """
+        At normal level:
+          Reservoir
+          Mill Pool, from Reservoir upstream
+          Tailwater, from Reservoir downstream past High Dam
+          Upper Alder, from Mill Pool upstream
+        Only in a flood:
+          Spring Creek (Alder cutthroat), from Mill Pool upstream past Mill Weir (flood only)
+
+        """,
+    }
+
+    expect run_command("waters river Tailwater").stdout == "At normal level:\n  Tailwater\n"
+    expect run_command("waters river Lake") == rejection("river: no reach is named Lake")
+  })
+}
+
 test "output that's lost ends the tool with 3" with scenarios {
   with_tool(() => {
     process = start_command("check river plan")

@@ -2,8 +2,9 @@
 import printf
 import ./clearance { Decision, Release }
 import ./conditions { Breach }
-import ./network { Level, Step }
+import ./network { Level, ReachId, Step }
 import ./river { River }
+import ./spread { Spread }
 
 pub fn describe_decision(river: River, release: Release, decision: Decision) -> Text {
   verdict = decision.verdict.name.upper_ascii()
@@ -24,17 +25,43 @@ pub fn describe_decision(river: River, release: Release, decision: Decision) -> 
   join_lines(lines)
 }
 
+// Lists the reaches that fish can get to from a site, nearest first, and how they come to each.
+pub fn describe_waters(river: River, site: ReachId) -> Text {
+  normal = Spread.new(river.network, site, :normal)
+  flood = Spread.new(river.network, site, :flood)
+  flood_only = flood.reaches.filter(id => not normal.has(id))
+
+  var lines: List<Text> = ["At normal level:"]
+  for id in normal.reaches { lines.push("  {describe_arrival(river, normal, id)}") }
+  if not flood_only.is_empty() { lines.push("Only in a flood:") }
+  for id in flood_only { lines.push("  {describe_arrival(river, flood, id)}") }
+  join_lines(lines)
+}
+
+// For example, "Spring Creek (Alder cutthroat), from Mill Pool upstream past Mill Weir".
+fn describe_arrival(river: River, spread: Spread, id: ReachId) -> Text {
+  reach = river.reaches[id]
+  var text = reach.name
+  for population in reach.populations { text.add(" ({population.name})") }
+  step = spread.step_into(id) else return text
+  "{text}, from {river.name_of(step.from)} {describe_crossing(river, step)}"
+}
+
 table describe_level(level: Level) -> Str {
   :normal => "at normal level"
   :flood  => "in a flood"
 }
 
-// For example, "upstream past Mill Weir (flood only) to Spring Creek".
 fn describe_step(river: River, step: Step) -> Text {
+  "{describe_crossing(river, step)} to {river.name_of(step.to)}"
+}
+
+// For example, "upstream past Mill Weir (flood only)".
+fn describe_crossing(river: River, step: Step) -> Text {
   var text = "{step.direction.name}"
   if river.network.barrier_on(step) is some(barrier) { text.add(" past {barrier.name}") }
   if not river.network.is_open(step, :normal) { text.add(" (flood only)") }
-  "{text} to {river.name_of(step.to)}"
+  text
 }
 
 fn describe_breach(breach: Breach) -> Text {
