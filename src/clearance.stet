@@ -133,3 +133,22 @@ fn refuse(river: River, release: Release, spread: Spread, objectors: [ReachId]) 
 fn allow(spread: Spread, id: ReachId) -> Decision {
   Decision { verdict: :allowed, deciding_reach: id, path: spread.path_to(id), level: spread.level }
 }
+
+// The harm that matters most, stated without the conditions: wherever the fish of an allowed
+// release swim, at either level, they never meet a protected population that they could hybridize.
+pub proof fn natives_are_never_hybridized(
+  river: River,
+  release: Release,
+  level: Level,
+  swim: Swim,
+) {
+  require release.site < river.reaches.size and decide(river, release).verdict is :allowed
+  require is_path(river.network, level, release.site, swim.steps, swim.end)
+  claim every population in river.reaches[swim.end].populations {
+    every source in release.lot.sources {
+      if source.fertility is :fertile { source.strain == population.strain }
+    }
+  }
+
+  prove not does_harm(river, release, level, swim)
+}
