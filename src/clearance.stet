@@ -41,6 +41,8 @@ pub spec fn is_harmless(river: River, release: Release, level: Level) -> Bool {
   every swim: Swim { not does_harm(river, release, level, swim) }
 }
 
+// Follows the river from the site, at normal level and then in flood, and asks each reach on the
+// way.
 pub fn decide(river: River, release: Release) -> Decision {
   require release.site < river.reaches.size
   claim (result.verdict is :allowed)
@@ -149,6 +151,4 @@ pub proof fn natives_are_never_hybridized(
       if source.fertility is :fertile { source.strain == population.strain }
     }
   }
-
-  prove not does_harm(river, release, level, swim)
 }

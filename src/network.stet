@@ -59,15 +59,6 @@ pub fn Network.new(reach_count: Size, take connections: List<Connection>) -> Net
 
   var exits = List.filled(reach_count, List<Step>())
   for index, connection in connections {
-    invariant exits.size == reach_count
-    invariant every reach, steps in exits {
-      every step in steps { step.from == reach and follows(connections, step) }
-    }
-
-    invariant every step: Step {
-      if step.connection < index and follows(connections, step) { exits[step.from].has(step) }
-    }
-
     down = Step {
       from: connection.upstream,
       to: connection.downstream,

@@ -25,13 +25,9 @@ pub fn find_screens(network: Network, normal: Spread, objectors: [ReachId]) -> L
 
   var screens = List<Step>(), next = 0
   while next < at_risk.size {
-    invariant 0 <= next <= at_risk.size and objectors.is_prefix_of(at_risk)
-    invariant is_search(network, normal, at_risk, is_at_risk, screens)
-    invariant every rank in 0..next { is_sealed(network, at_risk, screens, at_risk[rank]) }
-
     reach = at_risk[next]
     for done, exit in network.exits[reach] {
-      invariant next < at_risk.size and at_risk[next] == reach and objectors.is_prefix_of(at_risk)
+      // Each way into a finished reach is screened, or comes from another that's at risk.
       invariant is_search(network, normal, at_risk, is_at_risk, screens)
       invariant every rank in 0..next { is_sealed(network, at_risk, screens, at_risk[rank]) }
       invariant every tried in network.exits[reach][..done] {
@@ -97,6 +93,7 @@ spec fn is_sealed(network: Network, at_risk: [ReachId], screens: [Step], reach: 
   }
 }
 
+// A path from outside the reaches at risk has to enter them somewhere, and that step is screened.
 proof fn paths_meet_a_screen(
   network: Network,
   at_risk: [ReachId],

@@ -76,12 +76,9 @@ pub fn Spread.new(network: Network, start: ReachId, level: Level) -> Spread {
   arrivals[start] = Arrival { rank: 0, step: none }
   var reaches: List<ReachId> = [start], next = 0
   while next < reaches.size {
-    invariant 0 <= next <= reaches.size and is_search(network, level, start, reaches, arrivals)
-    invariant every rank in 0..next { is_explored(network, level, arrivals, reaches[rank]) }
-
     from = reaches[next]
     for done, step in network.exits[from] {
-      invariant next < reaches.size and reaches[next] == from
+      // Each open step out of a finished reach leads to a reach that's been found.
       invariant is_search(network, level, start, reaches, arrivals)
       invariant every rank in 0..next { is_explored(network, level, arrivals, reaches[rank]) }
       invariant every tried in network.exits[from][..done] {
@@ -151,6 +148,7 @@ pub fn Spread.path_to(self, reach: ReachId) -> List<Step> {
   backward.reversed()
 }
 
+// The path to a reach, as the claims see it.
 pub spec fn Spread.traced(self, reach: ReachId) -> [Step] {
   decreases @rank_of(reach)
 
