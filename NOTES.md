@@ -22,7 +22,7 @@
 5. A mixed lot qualifies only if all its sources do.
 6. Once a conditional release's crossings are screened, its fish can't get to any reach whose
    conditions they don't meet.
-7. A slip in the input, such as a misspelled name or field, never drops a protection silently.
+7. A misspelled field, or a name that matches nothing, never drops a protection silently.
 
 ## Other rules
 - Names of reaches, lots, strains and diseases are compared exactly, including case and spaces.
@@ -32,3 +32,6 @@
   normal level, even if fewer screens farther away would do.
 - "Nearest" counts connections. A tie goes to the connection that's listed first, counting from the
   release site.
+- Lots and mixes can't share a name, and a mix can't be empty or contain itself.
+- Certificates are judged on the day of the release, however long the fish would take to travel.
+- Each release is decided by itself. Any error in the files stops the run before it decides any.
