@@ -71,6 +71,13 @@ test "an allowed release shows the nearest reach whose conditions it met" {
   expect names_along(river, decision) == ["Middle", "Side"]
 }
 
+test "a population alone makes its reach the one that decides an allowed release" {
+  river = valley("passable")
+  decision = release_into(river, "Lake", fish("rainbow", :sterile))
+  expect decision.verdict == :allowed and decision.level == :normal
+  expect names_along(river, decision) == ["Middle", "Top"]
+}
+
 test "a release that meets with no conditions is decided by its site" {
   river = valley("passable")
   expect release_into(river, "Pond", fish("brown", :fertile))

@@ -54,6 +54,33 @@ test "every breach at the deciding reach is worded, and other objectors are name
   })
 }
 
+test "one fertile lot holds back a mix, wherever it's listed" with scenarios {
+  with_tool(() => {
+    parts = each(`"RB-2", "RB-1", "RB-1"`, `"RB-1", "RB-2", "RB-1"`, `"RB-1", "RB-1", "RB-2"`)
+    write_file("plan", plan_json.replace(`"RB-1", "RB-2"`, parts).replace("05-15", "04-15"))
+    report = run_command("check river plan").stdout
+    expect report.lines().has("CONDITIONAL: Raceway 4 into Upper Alder on 2027-04-15")
+  })
+}
+
+test "every crossing to screen is printed, even one that's off the path" with scenarios {
+  with_tool(() => {
+    falls = `"Alder Falls", "upstream": "blocked"`
+    report = check_with_river(falls, falls.replace("blocked", "flood_only")).stdout
+    expect report.split_text("\n\n").get(1) == """
+      CONDITIONAL: RB-2 into Reservoir on 2027-04-15
+        Deciding reach: Spring Creek, in a flood
+        Path: Reservoir
+          upstream to Mill Pool
+          upstream past Mill Weir (flood only) to Spring Creek
+        Not met: RB-2 is fertile and not of the native strain (protecting Alder cutthroat)
+        Also objecting: Alder Headwaters
+        Screen first: from Mill Pool upstream past Mill Weir (flood only) to Spring Creek
+        Screen first: from Upper Alder upstream past Alder Falls (flood only) to Alder Headwaters
+      """
+  })
+}
+
 test "a name can't forge a line of the report" with scenarios {
   with_tool(() => {
     report = check_with_plan("Raceway 4", `x\nALLOWED: y`).stdout
@@ -73,6 +100,23 @@ test "bad input decides nothing, and the message names the file" with scenarios 
         + "Did you mean downstream?"
     )
     expect run_command("check river").exit_code == 2
+  })
+}
+
+test "each slip in the files has its own message" with scenarios {
+  with_tool(() => {
+    expect check_with_river(`"name": "Tailwater"`, `"name": "Reservoir"`)
+      == rejection("edited: two reaches are named Reservoir")
+    expect check_with_river(`"to": "Tailwater"`, `"to": "Reservoir"`)
+      == rejection("edited: the reach Reservoir is connected to itself")
+    expect check_with_river(`["Alder Headwaters", "Spring Creek"]`, "[]")
+      == rejection(`edited: the population "Alder cutthroat" has no reaches`)
+    expect check_with_plan(`"name": "RB-2"`, `"name": "RB-1"`)
+      == rejection("edited: two lots are named RB-1")
+    expect check_with_plan(`["RB-1", "RB-2"]`, "[]")
+      == rejection(`edited: the mix "Raceway 4" has no sources`)
+    expect check_with_plan(`["RB-1", "RB-2"]`, `["RB-1", "Raceway 4"]`)
+      == rejection(`edited: the mix "Raceway 4" contains itself`)
   })
 }
 

@@ -42,6 +42,16 @@ test "a mix can't be empty, or contain itself" {
   expect resolve_with(`["B"]`, `["Outer"]`) fails PlanError.mix_contains_itself(_)
 }
 
+test "a slip in a mix is refused, even if no release uses the mix" {
+  unused = `"mixes": [{"name": "Spare", "of": ["A", "B", "C"]}, `
+  expect resolve_with(`"mixes": [`, unused) fails PlanError.unknown_lot("C")
+}
+
+test "a field that the plan doesn't have is refused, at any depth" {
+  field = each(`"lots"`, `"strain"`, `"disease"`, `"of"`, `"reach"`)
+  expect resolve_with(field, `"note": 1, ` + field) fails json.Error { .. }
+}
+
 test "a lot has to say whether it's fertile" {
   expect resolve_with(`"fertility": "sterile",`, "") fails json.Error { .. }
 }
