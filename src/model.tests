@@ -4,7 +4,7 @@ import json
 import random { Rng }
 import time { Date }
 import ./clearance { Decision, Verdict, decide }
-import ./conditions { Conditions }
+import ./conditions { Breach, Conditions, Fault }
 import ./lots { Certificate, Fertility, Source }
 import ./network { Barrier, Level, Passage, Step }
 import ./plan { Mix, Plan, Proposal }
@@ -31,42 +31,112 @@ fn distances(survey: Survey, site: Str, level: Level) -> Map<Text, Int> {
   found
 }
 
+// Every way that fish can swim from the site without coming back to a reach, as the positions of
+// the connections on it. The shortest come first, and then those whose connections are listed
+// first.
+fn routes(survey: Survey, site: Str, level: Level) -> List<Route> {
+  var found: List<Route> = [Route { connections: [], reaches: [site] }], next = 0
+  while next < found.size {
+    route = copy found[next]
+    for index, link in survey.connections {
+      ways = [
+        (link.from, link.to, link.barrier?.downstream),
+        (link.to, link.from, link.barrier?.upstream),
+      ]
+      for (from, to, passage) in ways {
+        if from == route.end() and is_crossed(passage, level) and not route.reaches.has(to) {
+          found.push(Route {
+            connections: route.connections + [index],
+            reaches: route.reaches + [to],
+          })
+        }
+      }
+    }
+
+    next += 1
+  }
+
+  found.sorted_by(route => (route.connections.size, route.connections[..]))
+}
+
+data Route { connections: List<Size>, reaches: List<Text> }
+
+fn Route.end(self) -> Str { @reaches[@reaches.size - 1] }
+
 fn is_crossed(passage: Passage?, level: Level) -> Bool {
   passage != :blocked and (passage != :flood_only or level == :flood)
 }
 
-fn lot_qualifies(survey: Survey, plan: Plan, lot: Str, reach: SurveyedReach) -> Bool {
-  if plan.mixes.first_where(mix => mix.name == lot) is some(mix) {
-    return mix.of.all(part => lot_qualifies(survey, plan, part, reach))
+fn sources_of(plan: Plan, lot: Str) -> List<Source> {
+  mix = plan.mixes.first_where(each => each.name == lot)
+    else return plan.lots.filter(each => each.name == lot)
+  mix.of.flat_map(part => sources_of(plan, part))
+}
+
+fn breaches(survey: Survey, plan: Plan, proposal: Proposal, reach: Str) -> Set<Breach> {
+  var found = Set<Breach>()
+  for source in sources_of(plan, proposal.lot) {
+    for each in survey.reaches.filter(each => each.name == reach) {
+      for fault in faults(source, each.conditions, proposal.date) {
+        found.add(Breach { source: source.name, population: none, fault })
+      }
+    }
+
+    for natives in survey.populations.filter(each => each.reaches.has(reach)) {
+      var all = faults(source, natives.conditions, proposal.date)
+      if source.fertility == :fertile and source.strain != natives.strain {
+        all.push(:could_interbreed)
+      }
+
+      for fault in all {
+        found.add(Breach { source: source.name, population: natives.name, fault })
+      }
+    }
   }
 
-  source = plan.lots.first_where(each => each.name == lot) else panic("the lot is in the plan")
-  natives = survey.populations.filter(population => population.reaches.has(reach.name))
-  date = plan.releases[0].date
-  satisfies(source, reach.conditions, date)
-    and natives.all(each => satisfies(source, each.conditions, date))
-    and not natives.any(each => source.fertility == :fertile and source.strain != each.strain)
+  found
 }
 
-fn satisfies(source: Source, conditions: Conditions, date: Date) -> Bool {
-  if conditions.sterile_only and source.fertility != :sterile { return false }
-  if conditions.strains is some(listed) and not listed.has(source.strain) { return false }
+fn faults(source: Source, conditions: Conditions, date: Date) -> List<Fault> {
   current = source.certificates.filter(each => each.issued.through(each.expires).has(date))
-  conditions.certificates.all(disease => current.any(each => each.disease == disease))
+  var found = conditions.certificates
+    .filter(disease => not current.any(each => each.disease == disease))
+    .map(disease => Fault.not_certified(disease))
+  if conditions.sterile_only and source.fertility != :sterile { found.push(:not_sterile) }
+  if conditions.strains is some(listed) and not listed.has(source.strain) {
+    found.push(:strain_not_permitted)
+  }
+
+  found
 }
 
-// The reaches that object to the plan's one release.
-fn objectors(survey: Survey, plan: Plan, level: Level) -> List<Text> {
-  Proposal { lot, reach: site, .. } = plan.releases[0]
-  reached = distances(survey, site, level)
-  survey.reaches
-    .filter(reach => reached.has(reach.name) and not lot_qualifies(survey, plan, lot, reach))
-    .map(reach => reach.name)
+fn has_conditions(survey: Survey, reach: Str) -> Bool {
+  survey.populations.any(each => each.reaches.has(reach))
+    or survey.reaches.any(each => each.name == reach and each.conditions != Conditions {})
 }
 
-fn model_verdict(survey: Survey, plan: Plan) -> Verdict {
-  if not objectors(survey, plan, :normal).is_empty() { return :refused }
-  if objectors(survey, plan, :flood).is_empty() { :allowed } else { :conditional }
+fn objectors(survey: Survey, plan: Plan, proposal: Proposal, level: Level) -> List<Text> {
+  distances(survey, proposal.reach, level)
+    .keys()
+    .filter(reach => not breaches(survey, plan, proposal, reach).is_empty())
+}
+
+fn model_verdict(survey: Survey, plan: Plan, proposal: Proposal) -> Verdict {
+  if not objectors(survey, plan, proposal, :normal).is_empty() { return :refused }
+  if objectors(survey, plan, proposal, :flood).is_empty() { :allowed } else { :conditional }
+}
+
+// The route to the deciding reach, and the level at which fish take it.
+fn deciding_route(survey: Survey, plan: Plan, proposal: Proposal) -> (Route, Level) {
+  is_allowed = model_verdict(survey, plan, proposal) == :allowed
+  for level in [Level.normal, :flood] {
+    for route in routes(survey, proposal.reach, level) {
+      if is_allowed and has_conditions(survey, route.end()) { return (route, level) }
+      if not breaches(survey, plan, proposal, route.end()).is_empty() { return (route, level) }
+    }
+  }
+
+  (Route { connections: [], reaches: [proposal.reach] }, :normal)
 }
 
 fn screened(take survey: Survey, screens: [Step]) -> Survey {
@@ -99,44 +169,86 @@ fn expect_shortest_real_path(survey: Survey, site: Str, decision: Decision) {
   expect distances(survey, site, decision.level).get(at) == decision.path.size
 }
 
-fn expect_all_objectors_nearest_first(survey: Survey, plan: Plan, decision: Decision) {
+fn expect_all_objectors_nearest_first(
+  survey: Survey,
+  plan: Plan,
+  proposal: Proposal,
+  decision: Decision,
+) {
   names = ([decision.deciding_reach] + decision.other_objectors).map(id => survey.reaches[id].name)
-  expect names.sorted() == objectors(survey, plan, decision.level).sorted()
-  reached = distances(survey, plan.releases[0].reach, decision.level)
+  expect names.sorted() == objectors(survey, plan, proposal, decision.level).sorted()
+  reached = distances(survey, proposal.reach, decision.level)
   expect names.map(name => reached.get(name) else panic("an objector is reached")).is_sorted()
 }
 
-fn expect_screens_are_enough_and_all_needed(survey: Survey, plan: Plan, screens: [Step]) {
-  expect model_verdict(screened(survey, screens), plan) == :allowed
+fn expect_screens_are_enough_and_all_needed(
+  survey: Survey,
+  plan: Plan,
+  proposal: Proposal,
+  screens: [Step],
+) {
+  expect model_verdict(screened(survey, screens), plan, proposal) == :allowed
+  expect Set.of(screens).size == screens.size
   for left_out in screens {
     rest = screens.filter(step => step != left_out)
-    expect model_verdict(screened(survey, rest), plan) == :conditional
+    expect model_verdict(screened(survey, rest), plan, proposal) == :conditional
   }
 }
 
-fn compare_on_random_river(edit rng: Rng) -> Verdict {
-  survey = random_survey(edit rng)
-  plan = random_plan(edit rng)
-  river = River.from_json(json.encode(survey))
-  decision = decide(river, Plan.from_json(json.encode(plan)).resolve(river)[0])
+fn expect_as_modeled(survey: Survey, plan: Plan, proposal: Proposal, decision: Decision) {
+  expect decision.verdict == model_verdict(survey, plan, proposal)
+  expect_shortest_real_path(survey, proposal.reach, decision)
 
-  expect decision.verdict == model_verdict(survey, plan)
-  expect_shortest_real_path(survey, plan.releases[0].reach, decision)
+  (route, level) = deciding_route(survey, plan, proposal)
+  expect decision.path.map(step => step.connection) == route.connections and decision.level == level
+  expected_breaches = breaches(survey, plan, proposal, route.end())
+  expect Set.of(decision.breaches) == expected_breaches
+  expect decision.breaches.size == expected_breaches.size
   expect decision.breaches.is_empty() == (decision.verdict == :allowed)
-  if decision.verdict != :allowed { expect_all_objectors_nearest_first(survey, plan, decision) }
+
+  if decision.verdict == :allowed {
+    expect decision.other_objectors == []
+  } else {
+    expect_all_objectors_nearest_first(survey, plan, proposal, decision)
+  }
+
   if decision.verdict == :conditional {
-    expect_screens_are_enough_and_all_needed(survey, plan, decision.screens)
+    expect_screens_are_enough_and_all_needed(survey, plan, proposal, decision.screens)
   } else {
     expect decision.screens == []
   }
-
-  decision.verdict
 }
 
-test "decisions match the model, and each verdict comes up often" {
-  var rng = random.new(1), counts = Map<Verdict, Int>()
-  for _ in 0..2000 { counts.increment(compare_on_random_river(edit rng)) }
-  expect Verdict.all.all(verdict => counts.get(verdict) is some(count) and count >= 100)
+fn compare_on_random_river(edit rng: Rng) -> List<Decision> {
+  survey = random_survey(edit rng)
+  plan = random_plan(edit rng)
+  river = River.from_json(json.encode(survey))
+  releases = Plan.from_json(json.encode(plan)).resolve(river)
+  expect releases.size == plan.releases.size
+
+  decisions = releases.map(release => decide(river, release))
+  for index, proposal in plan.releases {
+    expect_as_modeled(survey, plan, proposal, decisions[index])
+  }
+
+  decisions
+}
+
+test "decisions match the model, and each kind comes up often" {
+  var rng = random.new(1), decisions = List<Decision>()
+  for _ in 0..2000 { decisions.append(compare_on_random_river(edit rng)) }
+
+  expect Verdict.all.all(verdict => decisions.count(each => each.verdict == verdict) >= 100)
+  expect decisions.count(each => each.verdict == :allowed and each.level == :flood) >= 100
+  expect decisions.count(each => each.screens.size > 1) >= 50
+  expect decisions.count(each => each.breaches.size > 2) >= 50
+  expect decisions.count(each => each.other_objectors.size > 1) >= 50
+}
+
+// With `stet test --for`, this goes on to rivers that the fixed seed never makes.
+test "decisions match the model, from any seed" (seed: u64) {
+  var rng = random.new(seed)
+  _ = compare_on_random_river(edit rng)
 }
 
 // There are few of each thing, so that they often overlap.
@@ -172,7 +284,7 @@ fn random_survey(edit rng: Rng) -> Survey {
   populations = List.filled_by(rng.below(3), number => SurveyedPopulation {
     name: "natives {number}",
     strain: pick(edit rng, strains),
-    reaches: List.filled_by(1 + rng.below(2), _ => pick(edit rng, reach_names)),
+    reaches: List.filled_by(1 + rng.below(4), _ => pick(edit rng, reach_names)),
     conditions: random_conditions(edit rng),
   })
 
@@ -190,8 +302,8 @@ fn random_certificate(edit rng: Rng) -> Certificate {
 }
 
 fn random_plan(edit rng: Rng) -> Plan {
-  names: List<Text> = ["lot 1", "lot 2", "lot 3", "mix 1", "mix 2"]
-  lots = names[..3].map(name => Source {
+  names: List<Text> = ["lot 1", "lot 2", "lot 3", "lot 4", "mix 1", "mix 2", "mix 3"]
+  lots = names[..4].map(name => Source {
     name,
     strain: pick(edit rng, strains),
     fertility: pick(edit rng, Fertility.all),
@@ -200,12 +312,17 @@ fn random_plan(edit rng: Rng) -> Plan {
 
   // A mix is made of lots that come before it in `names`, so there's no cycle.
   var mixes = List<Mix>()
-  for at in 3..names.size {
-    mixes.push(Mix { name: names[at], of: List.filled_by(2, _ => pick(edit rng, names[..at])) })
+  for at in 4..names.size {
+    of = List.filled_by(1 + rng.below(5), _ => pick(edit rng, names[..at]))
+    mixes.push(Mix { name: names[at], of })
   }
 
   rng.shuffle(edit mixes)
-  lot = pick(edit rng, names)
-  reach = pick(edit rng, reach_names)
-  Plan { lots, mixes, releases: [Proposal { lot, reach, date: pick(edit rng, dates) }] }
+  releases = List.filled_by(1 + rng.below(3), _ => Proposal {
+    lot: pick(edit rng, names),
+    reach: pick(edit rng, reach_names),
+    date: pick(edit rng, dates),
+  })
+
+  Plan { lots, mixes, releases }
 }
