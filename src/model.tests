@@ -10,6 +10,7 @@ import ./network { Barrier, Level, Passage, Step }
 import ./plan { Mix, Plan, Proposal }
 import ./river { River, Survey, SurveyedConnection, SurveyedPopulation, SurveyedReach }
 import ./samples { day }
+import ./text_report { describe_decision, describe_waters }
 
 // The fewest connections between the site and each reach that fish can get to.
 fn distances(survey: Survey, site: Str, level: Level) -> Map<Text, Int> {
@@ -219,6 +220,76 @@ fn expect_as_modeled(survey: Survey, plan: Plan, proposal: Proposal, decision: D
   }
 }
 
+// For example, "upstream past dam 3 (flood only)".
+fn crossing(link: SurveyedConnection, from: Str) -> Text {
+  direction = if from == link.from { "downstream" } else { "upstream" }
+  barrier = link.barrier else return direction
+  passage = if from == link.from { barrier.downstream } else { barrier.upstream }
+  "{direction} past {barrier.name}" + if passage == :flood_only { " (flood only)" } else { "" }
+}
+
+fn breach_line(breach: Breach) -> Text {
+  var line = "  Not met: {breach.source} "
+  line.add(match breach.fault {
+    :strain_not_permitted => "isn't of a permitted strain"
+    :not_sterile => "isn't sterile"
+    :not_certified(disease) => "has no current certificate for {disease}"
+    :could_interbreed => "is fertile and not of the native strain"
+  })
+
+  if breach.population is some(name) { line.add(" (protecting {name})") }
+  line
+}
+
+// What should be printed for a decision that has matched the model.
+fn expected_report(survey: Survey, proposal: Proposal, decision: Decision) -> Text {
+  names = survey.reaches.map(reach => reach.name)
+  verdict = decision.verdict.name.upper_ascii()
+  level = if decision.level == :flood { "in a flood" } else { "at normal level" }
+  var lines: List<Text> = [
+    "{verdict}: {proposal.lot} into {proposal.reach} on {proposal.date}",
+    "  Deciding reach: {names[decision.deciding_reach]}, {level}",
+    "  Path: {proposal.reach}",
+  ]
+
+  for Step { from, to, connection, .. } in decision.path {
+    lines.push("    {crossing(survey.connections[connection], names[from])} to {names[to]}")
+  }
+
+  lines.append(decision.breaches.map(breach_line))
+  lines.append(decision.other_objectors.map(id => "  Also objecting: {names[id]}"))
+  for Step { from, to, connection, .. } in decision.screens {
+    way = crossing(survey.connections[connection], names[from])
+    lines.push("  Screen first: from {names[from]} {way} to {names[to]}")
+  }
+
+  lines.join("\n") + "\n"
+}
+
+// What the waters command should print.
+fn expected_waters(survey: Survey, site: Str) -> Text {
+  var lines = List<Text>(), listed = Set<Text>()
+  for (level, heading) in [(Level.normal, "At normal level:"), (:flood, "Only in a flood:")] {
+    for route in routes(survey, site, level) {
+      if not listed.add(route.end()) { continue }
+      lines.push_unique(heading)
+      var line = "  {route.end()}"
+      for natives in survey.populations {
+        if natives.reaches.has(route.end()) { line.add(" ({natives.name})") }
+      }
+
+      if route.connections.last() is some(last) {
+        from = route.reaches[route.reaches.size - 2]
+        line.add(", from {from} {crossing(survey.connections[last], from)}")
+      }
+
+      lines.push(line)
+    }
+  }
+
+  lines.join("\n") + "\n"
+}
+
 fn compare_on_random_river(edit rng: Rng) -> List<Decision> {
   survey = random_survey(edit rng)
   plan = random_plan(edit rng)
@@ -229,6 +300,9 @@ fn compare_on_random_river(edit rng: Rng) -> List<Decision> {
   decisions = releases.map(release => decide(river, release))
   for index, proposal in plan.releases {
     expect_as_modeled(survey, plan, proposal, decisions[index])
+    expect describe_decision(river, releases[index], decisions[index])
+      == expected_report(survey, proposal, decisions[index])
+    expect describe_waters(river, releases[index].site) == expected_waters(survey, proposal.reach)
   }
 
   decisions
@@ -268,19 +342,19 @@ fn random_conditions(edit rng: Rng) -> Conditions {
   conditions
 }
 
-fn random_connection(edit rng: Rng) -> SurveyedConnection {
+fn random_connection(edit rng: Rng, number: Int) -> SurveyedConnection {
   from = pick(edit rng, reach_names)
   to = pick(edit rng, reach_names.filter(name => name != from))
   if rng.below(6) == 0 { return SurveyedConnection { from, to } }
 
   upstream = pick(edit rng, Passage.all)
   downstream = pick(edit rng, Passage.all)
-  SurveyedConnection { from, to, barrier: Barrier { name: "dam", upstream, downstream } }
+  SurveyedConnection { from, to, barrier: Barrier { name: "dam {number}", upstream, downstream } }
 }
 
 fn random_survey(edit rng: Rng) -> Survey {
   reaches = reach_names.map(name => SurveyedReach { name, conditions: random_conditions(edit rng) })
-  connections = List.filled_by(rng.below(12), _ => random_connection(edit rng))
+  connections = List.filled_by(rng.below(12), number => random_connection(edit rng, number))
   populations = List.filled_by(rng.below(3), number => SurveyedPopulation {
     name: "natives {number}",
     strain: pick(edit rng, strains),
