@@ -1,6 +1,6 @@
 // Decides whether a lot may be released into a reach.
 import time { Date }
-import ./conditions { Breach, qualifies }
+import ./conditions { Breach, asks_anything, qualifies }
 import ./lots { Lot }
 import ./network { Level, ReachId, Step }
 import ./river { River }
@@ -41,6 +41,17 @@ pub spec fn is_harmless(river: River, release: Release, level: Level) -> Bool {
   every swim: Swim { not does_harm(river, release, level, swim) }
 }
 
+// Whether fish can swim this way from the site, and so get to a reach that has any conditions.
+pub spec fn finds_conditions(river: River, site: ReachId, level: Level, swim: Swim) -> Bool {
+  is_path(river.network, level, site, swim.steps, swim.end)
+    and river.reaches.get(swim.end) is some(reach)
+    and asks_anything(reach)
+}
+
+pub spec fn is_unrestricted(river: River, site: ReachId, level: Level) -> Bool {
+  every swim: Swim { not finds_conditions(river, site, level, swim) }
+}
+
 // Follows the river from the site, at normal level and then in flood, and asks each reach on the
 // way.
 pub fn decide(river: River, release: Release) -> Decision {
@@ -52,6 +63,17 @@ pub fn decide(river: River, release: Release) -> Decision {
   claim if result.verdict is :refused { result.level is :normal }
   claim (result.verdict is :allowed)
     == qualifies(release.lot, river.reaches[result.deciding_reach], release.date)
+
+  // An allowed release shows a reach with conditions if it can get to one, and otherwise its site.
+  claim if result.verdict is :allowed {
+    if is_unrestricted(river, release.site, :normal)
+        and is_unrestricted(river, release.site, :flood) {
+      result.deciding_reach == release.site and result.level is :normal
+    } else {
+      asks_anything(river.reaches[result.deciding_reach])
+        and (result.level is :flood) == is_unrestricted(river, release.site, :normal)
+    }
+  }
 
   // Every way to do harm goes through a screen, and no screen is in the way at normal level.
   claim if result.verdict is :conditional {
@@ -117,7 +139,23 @@ fn breaches_at(river: River, release: Release, id: ReachId) -> List<Breach> {
 }
 
 fn nearest_with_conditions(river: River, spread: Spread) -> ReachId? {
-  spread.reaches.first_where(id => river.reaches[id].has_conditions())
+  proved require spread.is_of(river.network)
+  claim (result is none) == is_unrestricted(river, spread.start, spread.level)
+  claim if result is some(id) { spread.has(id) and asks_anything(river.reaches[id]) }
+
+  nearest = spread.reaches.first_where(id => river.reaches[id].has_conditions())
+
+  prove every swim: Swim {
+    if finds_conditions(river, spread.start, spread.level, swim) { nearest is not none }
+  } by {
+    no_reach_is_missed(spread, river.network, swim.steps, swim.end)
+  }
+
+  prove if nearest is some(end) {
+    finds_conditions(river, spread.start, spread.level, Swim { steps: spread.traced(end), end })
+  }
+
+  nearest
 }
 
 fn refuse(river: River, release: Release, spread: Spread, objectors: [ReachId]) -> Decision {

@@ -29,8 +29,7 @@ pub type Fault =
 // One source's failure to meet one condition. With no population, the condition is the reach's own.
 pub data Breach { source: Text, population: Text?, fault: Fault }
 
-// The next three functions state the rules for the claims, and share no code with what applies
-// them.
+// These spec functions state the rules for the claims, and share no code with what applies them.
 pub spec fn qualifies(lot: Lot, reach: Reach, date: Date) -> Bool {
   every source in lot.sources { is_welcome(source, reach, date) }
 }
@@ -50,6 +49,13 @@ pub spec fn meets(source: Source, conditions: Conditions, date: Date) -> Bool {
         held.disease == disease and held.issued <= date and date <= held.expires
       }
     }
+}
+
+pub spec fn asks_anything(reach: Reach) -> Bool {
+  reach.populations.size > 0
+    or reach.conditions.strains is not none
+    or reach.conditions.sterile_only
+    or reach.conditions.certificates.size > 0
 }
 
 // Everything that keeps the lot out of this reach, if it's released on that date.
@@ -73,6 +79,13 @@ pub fn Reach.breaches(self, lot: Lot, date: Date) -> List<Breach> {
 }
 
 pub fn Reach.has_conditions(self) -> Bool {
+  claim result == asks_anything(self)
+
+  // No reach that could turn a fish away is passed over as having nothing to say.
+  claim result or every source: Source {
+    every date: Date { is_welcome(source, self, date) }
+  }
+
   @conditions != Conditions {} or not @populations.is_empty()
 }
 
