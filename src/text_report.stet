@@ -7,6 +7,20 @@ import ./river { River }
 import ./spread { Spread }
 
 pub fn describe_decision(river: River, release: Release, decision: Decision) -> Text {
+  spec printed = result.parts('\n')
+
+  // Nothing is left out, and no name adds a line. The last part is the empty one after the last
+  // line.
+  claim printed.size
+    == 4
+      + decision.path.size
+      + decision.breaches.size
+      + decision.other_objectors.size
+      + decision.screens.size
+  claim every screen in decision.screens {
+    printed.has(printf.replace_control_chars(screen_line(river, screen)))
+  }
+
   verdict = decision.verdict.name.upper_ascii()
   site = river.name_of(release.site)
   var lines: List<Text> = [
@@ -18,10 +32,7 @@ pub fn describe_decision(river: River, release: Release, decision: Decision) -> 
   for step in decision.path { lines.push("    {describe_step(river, step)}") }
   for breach in decision.breaches { lines.push("  Not met: {describe_breach(breach)}") }
   for id in decision.other_objectors { lines.push("  Also objecting: {river.name_of(id)}") }
-  for step in decision.screens {
-    lines.push("  Screen first: from {river.name_of(step.from)} {describe_step(river, step)}")
-  }
-
+  for step in decision.screens { lines.push(screen_line(river, step)) }
   join_lines(lines)
 }
 
@@ -52,6 +63,10 @@ table describe_level(level: Level) -> Str {
   :flood  => "in a flood"
 }
 
+fn screen_line(river: River, step: Step) -> Text {
+  "  Screen first: from {river.name_of(step.from)} {describe_step(river, step)}"
+}
+
 fn describe_step(river: River, step: Step) -> Text {
   "{describe_crossing(river, step)} to {river.name_of(step.to)}"
 }
@@ -78,5 +93,38 @@ fn describe_breach(breach: Breach) -> Text {
 
 // A name could hold a line break or an escape, and so pass for a verdict of its own.
 fn join_lines(lines: [Text]) -> Text {
-  lines.map(line => printf.replace_control_chars(line) + "\n").join("")
+  claim result.parts('\n').size == lines.size + 1
+  claim every at, line in lines { result.parts('\n')[at] == printf.replace_control_chars(line) }
+
+  var text = ""
+  for done, line in lines {
+    invariant text.parts('\n').size == done + 1 and text.parts('\n')[done] == ""
+    invariant every at in 0..done {
+      text.parts('\n')[at] == printf.replace_control_chars(lines[at])
+    }
+
+    invariant text.size == 0 or text[text.size - 1] == '\n'
+
+    safe = printf.replace_control_chars(line)
+    proof line_is_added(text, safe)
+    text.add(safe)
+    text.push('\n')
+  }
+
+  text
+}
+
+// A line with no break in it, added to whole lines, reads back as one more line.
+proof fn line_is_added(text: [u8], line: [u8]) {
+  require not line.has('\n') and (text.size == 0 or text[text.size - 1] == '\n')
+  claim (text + line + ['\n']).parts('\n')
+    == text.parts('\n')[..text.parts('\n').size - 1] + [line, []]
+
+  parts_join(line, '\n', [])
+  if text.size > 0 {
+    parts_join(text[..text.size - 1], '\n', [])
+    parts_join(text[..text.size - 1], '\n', line + ['\n'])
+    prove text == text[..text.size - 1] + ['\n'] + []
+    prove text + line + ['\n'] == text[..text.size - 1] + ['\n'] + (line + ['\n'])
+  }
 }
