@@ -48,6 +48,10 @@ fn run(command: Command) -> Outcome {
 }
 
 fn check_releases(river: River, releases: [Release]) -> Outcome {
+  claim if succeeds {
+    (result is :done) == every release in releases { decide(river, release).verdict is :allowed }
+  }
+
   var outcome = Outcome.done
   for index, release in releases {
     decision = decide(river, release)
