@@ -75,6 +75,19 @@ pub fn decide(river: River, release: Release) -> Decision {
     }
   }
 
+  // No reach that could have decided is nearer, and there's no shorter way to the one that did.
+  claim every swim: Swim {
+    if does_harm(river, release, result.level, swim) { result.path.size <= swim.steps.size }
+  }
+
+  claim if result.verdict is :allowed {
+    every swim: Swim {
+      if finds_conditions(river, release.site, result.level, swim) {
+        result.path.size <= swim.steps.size
+      }
+    }
+  }
+
   // Every way to do harm goes through a screen, and no screen is in the way at normal level.
   claim if result.verdict is :conditional {
     every swim: Swim {
@@ -114,7 +127,9 @@ fn find_objectors(river: River, release: Release, spread: Spread) -> List<ReachI
   }
 
   claim every swim: Swim {
-    if does_harm(river, release, spread.level, swim) { result.has(swim.end) }
+    if does_harm(river, release, spread.level, swim) {
+      result.has(swim.end) and spread.distance_to(result[0]) <= swim.steps.size
+    }
   }
 
   claim result.is_empty() == is_harmless(river, release, spread.level)
@@ -122,7 +137,9 @@ fn find_objectors(river: River, release: Release, spread: Spread) -> List<ReachI
   objectors = spread.reaches.filter(id => not breaches_at(river, release, id).is_empty())
 
   prove every swim: Swim {
-    if does_harm(river, release, spread.level, swim) { objectors.has(swim.end) }
+    if does_harm(river, release, spread.level, swim) {
+      objectors.has(swim.end) and spread.distance_to(objectors[0]) <= swim.steps.size
+    }
   } by {
     no_reach_is_missed(spread, river.network, swim.steps, swim.end)
   }
@@ -142,11 +159,18 @@ fn nearest_with_conditions(river: River, spread: Spread) -> ReachId? {
   proved require spread.is_of(river.network)
   claim (result is none) == is_unrestricted(river, spread.start, spread.level)
   claim if result is some(id) { spread.has(id) and asks_anything(river.reaches[id]) }
+  claim every swim: Swim {
+    if finds_conditions(river, spread.start, spread.level, swim) {
+      result is some(id) and spread.distance_to(id) <= swim.steps.size
+    }
+  }
 
   nearest = spread.reaches.first_where(id => river.reaches[id].has_conditions())
 
   prove every swim: Swim {
-    if finds_conditions(river, spread.start, spread.level, swim) { nearest is not none }
+    if finds_conditions(river, spread.start, spread.level, swim) {
+      nearest is some(id) and spread.distance_to(id) <= swim.steps.size
+    }
   } by {
     no_reach_is_missed(spread, river.network, swim.steps, swim.end)
   }

@@ -87,9 +87,10 @@ pub proof fn every_case_is_faithful(survey: Survey, plan: Plan) {
 // Each proposal gets the verdict that the two files call for.
 pub proof fn verdict_follows_the_files(case: Case) {
   require case.is_faithful()
-  claim (decide(case.river, case.release).verdict is :allowed)
-    == (case.is_safe(:normal) and case.is_safe(:flood))
-  claim (decide(case.river, case.release).verdict is :refused) == not case.is_safe(:normal)
+  claim if decide(case.river, case.release) returns decision {
+    (decision.verdict is :allowed) == (case.is_safe(:normal) and case.is_safe(:flood))
+      and (decision.verdict is :refused) == not case.is_safe(:normal)
+  }
 
   safe_means_harmless(case, :normal)
   safe_means_harmless(case, :flood)

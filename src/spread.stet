@@ -11,13 +11,27 @@ pub type Spread {
   arrivals: List<Arrival?>,
 }
   claim is_tree(@start, @arrivals)
+  claim is_nearest_first(@reaches, @arrivals)
   claim every reach in @reaches { has_arrived(@arrivals, reach) }
   claim every reach in 0..@arrivals.size {
     if has_arrived(@arrivals, reach) { @reaches.has(reach) }
   }
 
 // `rank` is the reach's position in the order of arrival. Only the start has no step.
-data Arrival { rank: Size, step: Step? }
+// `distance` counts the steps from the start.
+data Arrival { rank: Size, step: Step?, distance: ProofOnly<Int> }
+
+spec fn distance_in(arrivals: [Arrival?], reach: ReachId) -> Int {
+  if reach < arrivals.size and arrivals[reach] is some(arrival) { arrival.distance } else { 0 }
+}
+
+spec fn is_nearest_first(reaches: [ReachId], arrivals: [Arrival?]) -> Bool {
+  every later in 0..reaches.size {
+    every earlier in 0..later {
+      distance_in(arrivals, reaches[earlier]) <= distance_in(arrivals, reaches[later])
+    }
+  }
+}
 
 spec fn has_arrived(arrivals: [Arrival?], reach: ReachId) -> Bool {
   reach < arrivals.size and arrivals[reach] is not none
@@ -25,18 +39,21 @@ spec fn has_arrived(arrivals: [Arrival?], reach: ReachId) -> Bool {
 
 // Fish come to each reach from one that they got to earlier, so the steps lead back to the start.
 spec fn is_tree(start: ReachId, arrivals: [Arrival?]) -> Bool {
-  has_arrived(arrivals, start) and every reach in 0..arrivals.size {
-    if arrivals[reach] is some(arrival) {
-      if arrival.step is some(step) {
-        step.to == reach
-          and step.from < arrivals.size
-          and arrivals[step.from] is some(earlier)
-          and earlier.rank < arrival.rank
-      } else {
-        reach == start
+  has_arrived(arrivals, start)
+    and distance_in(arrivals, start) == 0
+    and every reach in 0..arrivals.size {
+      if arrivals[reach] is some(arrival) {
+        if arrival.step is some(step) {
+          step.to == reach
+            and step.from < arrivals.size
+            and arrivals[step.from] is some(earlier)
+            and earlier.rank < arrival.rank
+            and earlier.distance + 1 == arrival.distance
+        } else {
+          reach == start and arrival.distance == 0
+        }
       }
     }
-  }
 }
 
 // A path of any length, with the reach that it ends at.
@@ -63,7 +80,9 @@ pub spec fn Spread.is_of(self, network: Network) -> Bool {
       if arrival is some(Arrival { step: some(step), .. }) { network.can_swim(step, @level) }
     })
     and every step: Step {
-      if network.can_swim(step, @level) and @has(step.from) { @has(step.to) }
+      if network.can_swim(step, @level) and @has(step.from) {
+        @has(step.to) and @distance_to(step.to) <= @distance_to(step.from) + 1
+      }
     }
 }
 
@@ -73,7 +92,7 @@ pub fn Spread.new(network: Network, start: ReachId, level: Level) -> Spread {
   claim result.start == start and result.level == level and result.is_of(network)
 
   var arrivals = List<Arrival?>.filled(network.reach_count(), none)
-  arrivals[start] = Arrival { rank: 0, step: none }
+  arrivals[start] = Arrival { rank: 0, step: none, distance: proof_only(0) }
   var reaches: List<ReachId> = [start], next = 0
   while next < reaches.size {
     from = reaches[next]
@@ -85,8 +104,18 @@ pub fn Spread.new(network: Network, start: ReachId, level: Level) -> Spread {
         if network.can_swim(tried, level) { has_arrived(arrivals, tried.to) }
       }
 
+      invariant is_nearest_first(reaches, arrivals)
+      invariant every reach in reaches {
+        distance_in(arrivals, reach) <= distance_in(arrivals, from) + 1
+      }
+
       if arrivals[step.to] is none and network.is_open(step, level) {
-        arrivals[step.to] = Arrival { rank: reaches.size, step }
+        arrivals[step.to] = Arrival {
+          rank: reaches.size,
+          step,
+          distance: proof_only(distance_in(arrivals, from) + 1),
+        }
+
         reaches.push(step.to)
       }
     }
@@ -111,6 +140,7 @@ spec fn is_search(
     and every reach in 0..arrivals.size {
       if arrivals[reach] is some(arrival) {
         arrival.rank < reaches.size
+          and 0 <= arrival.distance <= arrival.rank
           and reaches[arrival.rank] == reach
           and if arrival.step is some(step) { network.can_swim(step, level) }
       }
@@ -119,7 +149,10 @@ spec fn is_search(
 
 spec fn is_explored(network: Network, level: Level, arrivals: [Arrival?], reach: ReachId) -> Bool {
   reach < network.exits.size and every step in network.exits[reach] {
-    if network.can_swim(step, level) { has_arrived(arrivals, step.to) }
+    if network.can_swim(step, level) {
+      has_arrived(arrivals, step.to)
+        and distance_in(arrivals, step.to) <= distance_in(arrivals, reach) + 1
+    }
   }
 }
 
@@ -157,6 +190,9 @@ pub spec fn Spread.traced(self, reach: ReachId) -> [Step] {
   @traced(step.from) + [step]
 }
 
+// The fewest steps in which fish can get to a reach of the spread.
+pub spec fn Spread.distance_to(self, reach: ReachId) -> Int { distance_in(@arrivals, reach) }
+
 spec fn Spread.rank_of(self, reach: ReachId) -> Int {
   if reach < @arrivals.size and @arrivals[reach] is some(arrival) { arrival.rank } else { 0 }
 }
@@ -167,16 +203,17 @@ pub proof fn paths_are_real(spread: Spread, network: Network, reach: ReachId) {
 
   about spread.is_of(network), spread.traced(reach)
   claim is_path(network, spread.level, spread.start, spread.traced(reach), reach)
+  claim spread.traced(reach).size == spread.distance_to(reach)
 
   decreases spread.rank_of(reach)
 
   if spread.step_into(reach) is some(step) { paths_are_real(spread, network, step.from) }
 }
 
-// No path leads out of the spread.
+// No path leads out of the spread, or gets to one of its reaches in fewer steps.
 pub proof fn no_reach_is_missed(spread: Spread, network: Network, steps: [Step], reach: ReachId) {
   require spread.is_of(network) and is_path(network, spread.level, spread.start, steps, reach)
-  claim spread.has(reach)
+  claim spread.has(reach) and spread.distance_to(reach) <= steps.size
 
   if steps.last() is some(last) {
     no_reach_is_missed(spread, network, steps[..steps.size - 1], last.from)
