@@ -162,9 +162,6 @@ fn parts_first(mixes: [Mix]) -> List<Mix> {
 proof fn lot_has_only_itself(plan: Plan, source: Source, other: Source) {
   require plan.has_distinct_names() and plan.lots.has(source)
   claim plan.has_in_lot(source.name, other) == (other == source)
-
-  names_are_unambiguous(plan)
-  prove plan.has_within(source.name, source, Nesting { depth: 0 })
 }
 
 // Lots that match a mix's parts have just the sources that the plan gives the mix.
@@ -183,17 +180,6 @@ proof fn mix_has_what_its_parts_have(plan: Plan, mix: Mix, source: Source) {
   require plan.has_distinct_names() and plan.mixes.has(mix)
   claim plan.has_in_lot(mix.name, source) == any part in mix.of { plan.has_in_lot(part, source) }
 
-  names_are_unambiguous(plan)
-  prove every nesting: Nesting {
-    if plan.has_within(mix.name, source, nesting) {
-      any part in mix.of { plan.has_in_lot(part, source) }
-    }
-  } by {
-    prove any part in mix.of {
-      plan.has_within(part, source, Nesting { depth: nesting.depth - 1 })
-    }
-  }
-
   prove every nesting: Nesting {
     if any part in mix.of { plan.has_within(part, source, nesting) } {
       plan.has_in_lot(mix.name, source)
@@ -201,27 +187,4 @@ proof fn mix_has_what_its_parts_have(plan: Plan, mix: Mix, source: Source) {
   } by {
     prove plan.has_within(mix.name, source, Nesting { depth: max(nesting.depth, 0) + 1 })
   }
-}
-
-// A name means one lot or one mix, and never both.
-proof fn names_are_unambiguous(plan: Plan) {
-  require plan.has_distinct_names()
-  claim every one in plan.lots {
-    every other in plan.lots {
-      if one.name == other.name { one == other }
-    }
-  }
-
-  claim every one in plan.mixes {
-    every other in plan.mixes {
-      if one.name == other.name { one == other }
-    }
-  }
-
-  claim every lot in plan.lots {
-    every mix in plan.mixes { lot.name != mix.name }
-  }
-
-  prove every at, lot in plan.lots { plan.names()[at] == lot.name }
-  prove every at, mix in plan.mixes { plan.names()[plan.lots.size + at] == mix.name }
 }

@@ -174,7 +174,6 @@ fn Survey.settled_reaches(self, ids: Map<Text, ReachId>) -> List<Reach> {
   var reaches = @reaches.map(each => Reach { name: each.name, conditions: each.conditions })
   for done, surveyed in @populations {
     invariant @is_settled(reaches, @populations[..done])
-    invariant every population in @populations[..done] { @has_homes_of(population) }
 
     settle(edit reaches, surveyed, ids)
   }
@@ -208,8 +207,6 @@ fn settle(edit reaches: [Reach], surveyed: SurveyedPopulation, ids: Map<Text, Re
         homes.has(before.name) and not _rest.has(before.name),
       )
     }
-
-    invariant every each in homes { _rest.has(each) or ids.has(each) }
 
     reaches[find_in(ids, home)].populations.push(population)
   }

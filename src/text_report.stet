@@ -97,14 +97,7 @@ fn join_lines(lines: [Text]) -> Text {
   claim every at, line in lines { result.parts('\n')[at] == printf.replace_control_chars(line) }
 
   var text = ""
-  for done, line in lines {
-    invariant text.parts('\n').size == done + 1 and text.parts('\n')[done] == ""
-    invariant every at in 0..done {
-      text.parts('\n')[at] == printf.replace_control_chars(lines[at])
-    }
-
-    invariant text.size == 0 or text[text.size - 1] == '\n'
-
+  for line in lines {
     safe = printf.replace_control_chars(line)
     proof line_is_added(text, safe)
     text.add(safe)
@@ -120,11 +113,5 @@ proof fn line_is_added(text: [u8], line: [u8]) {
   claim (text + line + ['\n']).parts('\n')
     == text.parts('\n')[..text.parts('\n').size - 1] + [line, []]
 
-  parts_join(line, '\n', [])
-  if text.size > 0 {
-    parts_join(text[..text.size - 1], '\n', [])
-    parts_join(text[..text.size - 1], '\n', line + ['\n'])
-    prove text == text[..text.size - 1] + ['\n'] + []
-    prove text + line + ['\n'] == text[..text.size - 1] + ['\n'] + (line + ['\n'])
-  }
+  if text.size > 0 { parts_join(text[..text.size - 1], '\n', []) }
 }

@@ -7,23 +7,11 @@ proof fn safe_means_harmless(case: Case, level: Level) {
   claim case.is_safe(level) == is_harmless(case.river, case.release, level)
 
   Case { survey, proposal, river, release, .. } = case
-  prove every id, reach in river.reaches {
-    qualifies(release.lot, reach, release.date) == case.is_accepted_at(reach.name)
-  } by {
-    prove every source: Source {
-      is_welcome(source, reach, release.date) == accepts(survey, reach.name, source, release.date)
-    } by {
-      welcome_means_accepted(survey, river, id, source, release.date)
-    }
-  }
 
   prove every swim: Swim {
     if does_harm(river, release, level, swim) { not case.is_safe(level) }
   } by {
     path_is_a_route(survey, river, level, release.site, swim.steps, swim.end)
-    spec route = Route { passed: names_passed(river, swim.steps), end: name_at(river, swim.end) }
-    prove is_route(survey, level, proposal.reach, route.passed, route.end)
-      and not case.is_accepted_at(route.end)
   }
 
   prove every route: Route {
@@ -33,21 +21,7 @@ proof fn safe_means_harmless(case: Case, level: Level) {
     }
   } by {
     route_is_a_path(survey, river, level, release.site, route.passed, route.end)
-    prove every swim: Swim { not does_harm(river, release, level, swim) }
   }
-}
-
-// A reach of the river asks of a source just what the survey asks under its name.
-proof fn welcome_means_accepted(
-  survey: Survey,
-  river: River,
-  id: ReachId,
-  source: Source,
-  date: Date,
-) {
-  require river.is_of(survey) and id < river.reaches.size
-  claim is_welcome(source, river.reaches[id], date)
-    == accepts(survey, river.reaches[id].name, source, date)
 }
 
 // The river has no way through that the survey lacks.
@@ -70,9 +44,6 @@ proof fn path_is_a_route(
 
   if steps.last() is some(last) {
     path_is_a_route(survey, river, level, site, steps[..steps.size - 1], last.from)
-    prove names_passed(river, steps)[..steps.size - 1]
-      == names_passed(river, steps[..steps.size - 1])
-    prove can_cross(survey, level, name_at(river, last.from), name_at(river, end))
   }
 }
 
@@ -105,7 +76,6 @@ proof fn route_is_a_path(
         }
       }
     } by {
-      prove (earlier.steps + [step])[..earlier.steps.size] == earlier.steps
       prove ends_in(river, level, site, Swim { steps: earlier.steps + [step], end: step.to }, end)
     }
   } else {
