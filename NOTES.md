@@ -23,6 +23,9 @@
 6. Once a conditional release's crossings are screened, its fish can't get to any reach whose
    conditions they don't meet.
 7. A misspelled field, or a name that matches nothing, never drops a protection silently.
+8. Each decision is about what the manager wrote: every population, connection and barrier of the
+   survey, and the release's own site, date and sources.
+9. The report lists every crossing that a conditional release has to screen.
 
 ## Other rules
 - Names of reaches, lots, strains and diseases are compared exactly, including case and spaces.

@@ -74,23 +74,52 @@ To do without JSON, pass a `Survey` to `River.new`, and make lots with `Lot.of` 
 waters alone.
 
 ## How far you can trust it
-**Proved,** of every decision that `decide` returns, for any river and lot:
-- A release is allowed exactly when the lot qualifies for every reach that its fish can get to, at
-  either level. It's refused exactly when it fails one that they can get to at normal level.
+The proofs cover every call that returns. They start at the survey and the plan as they come out of
+the JSON reader, and none of them can tell whether the survey matches the real river.
+
+**Proved, of the survey and the plan:**
+- The river has just what the survey says. Each reach keeps its conditions, each population is in
+  every reach that it lists and in no other, and each connection keeps its direction and its barrier.
+- A survey is refused exactly when it gives two reaches one name, uses a name that no reach has,
+  connects a reach to itself or has a population with no reaches.
+- Each release has its own site, its own date and just the sources that the plan gives its lot,
+  however deeply the mixes are nested.
+- A plan is never accepted if it gives two lots or mixes one name, has an empty mix, or has a mix or
+  a release that names a lot or a reach that doesn't exist.
+
+**Proved, of each decision.** src/proved.stet also states the first three in terms of the names in
+the survey and the plan.
+- A release is allowed exactly when every source of its lot qualifies for every reach that its fish
+  can get to, at either level. It's refused exactly when one fails a reach that they can get to at
+  normal level.
 - Fertile fish of an allowed release never get to a protected population of another strain.
 - The path leads from the site to the deciding reach, along real connections that fish can swim in
-  that direction at the stated level. Unless the release is allowed, that reach does object.
+  that direction at the stated level.
+- Unless the release is allowed, the deciding reach does object. If it's allowed, the deciding reach
+  is one with conditions, at normal level if possible, or the site if fish can get to none. Either
+  way, there's no shorter path to such a reach at the stated level.
 - A barrier lets fish downstream unless it's marked otherwise.
 - A lot that's made by `Lot.mix` qualifies for a reach exactly when all its parts do.
 - For a conditional release, every path to a reach that objects goes through a listed screen, and
   each screen is on a crossing that only a flood opens.
 
-**Only tested,** by examples, and most of it against a slow model on 2,000 random rivers:
-- Reading the files: looking up names, placing populations, putting mixes together and refusing slips.
-- That the deciding reach is the nearest, the path is the shortest and every listed screen is needed.
-- Which breaches and other objectors are listed, the printed text and the exit codes.
+**Proved, of the report:** it has a line for each of the decision's screens, and no name can add a
+line to it. The check of a plan's releases counts as a success exactly when all of them are allowed.
+What the lines say, and turning that success into exit code 0, are only tested.
+
+**Only tested,** by examples:
+- Reading JSON: the defaults, and refusing unknown fields and impossible dates.
+- That a mix which contains itself is refused, and which message each slip gets.
+- Reading the files, writing the output and the exit codes.
 - That it finishes without a panic. A river of 100,000 reaches with 200 releases takes about a second.
+
+**Only tested,** against a slow model on over 2,000 random rivers and plans:
+- That a plan with no slip in it is accepted, in whatever order its mixes are listed.
+- How a tie for the nearest reach or the shortest path is broken, and that every screen is needed.
+- Which breaches and other objectors are listed.
+- The words of every line that `check` and `waters` print.
 
 **Checked at run time:** that a site and each connection name reaches of the river, and that a mix
 has parts. A caller of the library who breaks one of these gets a panic. The command reports them as
-bad input.
+bad input. It's also checked that each mix is put together after its parts, since the library that
+orders them has no claims. A fault there would panic, and couldn't drop a source.

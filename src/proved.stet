@@ -4,7 +4,7 @@ part proofs/names
 
 import time { Date }
 import ./clearance { Decision, Release, decide, does_harm, is_harmless }
-import ./conditions { is_welcome, meets, qualifies }
+import ./conditions { meets }
 import ./lots { Source }
 import ./network { Level, Passage, ReachId, Step }
 import ./plan { Plan, Proposal }
