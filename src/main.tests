@@ -1,6 +1,10 @@
 // These tests run the real main on a simulated machine.
+import json
 import tasks
 import server/scenarios { CommandResult, run_command, start_command, write_file }
+import ./lots { Source }
+import ./plan { Mix, Proposal }
+import ./samples { certified, day, fish }
 
 const river_json: Str = embed "../examples/river.json"
 const plan_json: Str = embed "../examples/plan.json"
@@ -169,4 +173,41 @@ test "damaged input causes no panic and no hang" (position: u16, new_byte: u8?) 
     try_to_decide(damaged(river_json, position, new_byte), plan_json)
     try_to_decide(river_json, damaged(plan_json, position, new_byte))
   })
+}
+
+const memory_per_byte_of_plan = 50
+
+// Checks a plan whose releases are all allowed, with memory in proportion to its size.
+fn expect_allowed_in_little_memory(plan: Plan) {
+  text = json.encode(plan)
+  limits = tasks.Limits { memory: memory_per_byte_of_plan * text.size }
+  files = [("river", river_json), ("plan", text[..])]
+  scenarios.run(
+    () => tasks.isolated(limits, f: main),
+    autostart: false,
+    files: files.map(x => (x.0, x.1.bytes)),
+    () => {
+      result = run_command("check river plan")
+      expect result.exit_code == 0 and result.stdout.count("ALLOWED") == plan.releases.size
+    },
+  )
+}
+
+fn numbered_lots(count: Size) -> List<Source> {
+  healthy = certified(fish("rainbow", :sterile), "IPN", "2027-01-01", "2027-12-31")
+  List.filled_by(count, number => Source { ..healthy, name: "lot {number}" })
+}
+
+fn into_pond(lot: Str) -> Proposal {
+  Proposal { lot, reach: "Quarry Pond", date: day("2027-04-15") }
+}
+
+test "a raceway that's topped up many times needs little memory" with scenarios {
+  lots = numbered_lots(500)
+  mixes = List.filled_by(lots.size, number => Mix {
+    name: "mix {number}",
+    of: if number == 0 { ["lot 0"] } else { ["mix {number - 1}", "lot {number}"] },
+  })
+
+  expect_allowed_in_little_memory(Plan { lots, mixes, releases: [into_pond("mix 499")] })
 }
