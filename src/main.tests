@@ -1,5 +1,6 @@
 // These tests run the real main on a simulated machine.
 import json
+import random
 import tasks
 import server/scenarios { CommandResult, run_command, start_command, write_file }
 import ./lots { Source }
@@ -210,4 +211,22 @@ test "a raceway that's topped up many times needs little memory" with scenarios 
   })
 
   expect_allowed_in_little_memory(Plan { lots, mixes, releases: [into_pond("mix 499")] })
+}
+
+// Plans differ in how deeply their mixes nest, how wide they are and how many releases they have.
+test "memory is in proportion to the plan, however its lots are mixed" (seed: u64) with scenarios {
+  var rng = random.new(seed)
+  lots = numbered_lots(300)
+  longest_chain = 1 + rng.below(300)
+  most_parts = 1 + rng.below(10)
+  var names = lots.map(lot => lot.name), mixes = List<Mix>()
+  for number in 0..300 {
+    var of = List.filled_by(1 + rng.below(most_parts), _ => names[rng.below(names.size)])
+    if number % longest_chain > 0 { of.push("mix {number - 1}") }
+    mixes.push(Mix { name: "mix {number}", of })
+    names.push("mix {number}")
+  }
+
+  releases = List.filled_by(rng.below(300), _ => into_pond(names[rng.below(names.size)]))
+  expect_allowed_in_little_memory(Plan { lots, mixes, releases })
 }
