@@ -64,8 +64,8 @@ import ./river { River }
 
 pub fn verdicts(river_json: Str, plan_json: Str) -> List<Verdict> {
   river = River.from_json(river_json)
-  releases = Plan.from_json(plan_json).resolve(river)
-  releases.map(release => decide(river, release).verdict)
+  schedule = Plan.from_json(plan_json).resolve(river)
+  List.filled_by(schedule.size(), index => decide(river, schedule.release(index)).verdict)
 }
 ```
 
@@ -112,6 +112,7 @@ What the lines say, and turning that success into exit code 0, are only tested.
 - That a mix which contains itself is refused, and which message each slip gets.
 - Reading the files, writing the output and the exit codes.
 - That it finishes without a panic. A river of 100,000 reaches with 200 releases takes about a second.
+- That the command's memory is in proportion to the plan, however its lots are mixed.
 
 **Only tested,** against a slow model on over 2,000 random rivers and plans:
 - That a plan with no slip in it is accepted, in whatever order its mixes are listed.
@@ -121,5 +122,5 @@ What the lines say, and turning that success into exit code 0, are only tested.
 
 **Checked at run time:** that a site and each connection name reaches of the river, and that a mix
 has parts. A caller of the library who breaks one of these gets a panic. The command reports them as
-bad input. It's also checked that each mix is put together after its parts, since the library that
-orders them has no claims. A fault there would panic, and couldn't drop a source.
+bad input. It's also checked that a released lot has a source, since the function that finds a mix
+which contains itself has no claims. A fault there couldn't drop a source.

@@ -2,8 +2,8 @@
 import cli
 import io
 import system
-import ./clearance { Release, decide }
-import ./plan { Plan }
+import ./clearance { decide }
+import ./plan { Plan, Schedule }
 import ./river { River }
 import ./text_report
 
@@ -36,7 +36,7 @@ fn run(command: Command) -> Outcome {
   match command {
     :check(river_file, plan_file) => {
       river = read_river(river_file)
-      check_releases(river, read_releases(plan_file, river))
+      check_releases(river, read_schedule(plan_file, river))
     }
     :waters(river_file, reach) => {
       river = read_river(river_file)
@@ -47,13 +47,16 @@ fn run(command: Command) -> Outcome {
   }
 }
 
-fn check_releases(river: River, releases: [Release]) -> Outcome {
+fn check_releases(river: River, schedule: Schedule) -> Outcome {
   claim if succeeds {
-    (result is :done) == every release in releases { decide(river, release).verdict is :allowed }
+    (result is :done) == every index in 0..schedule.size() {
+      decide(river, schedule.release(index)).verdict is :allowed
+    }
   }
 
   var outcome = Outcome.done
-  for index, release in releases {
+  for index in 0..schedule.size() {
+    release = schedule.release(index)
     decision = decide(river, release)
     if decision.verdict is not :allowed { outcome = :not_cleared }
     if index > 0 { print("\n") }
@@ -68,7 +71,7 @@ fn read_river(file: cli.File) -> River {
   River.from_json(text) catch e { fail bad_input("{file}: {e}") }
 }
 
-fn read_releases(file: cli.File, river: River) -> List<Release> {
+fn read_schedule(file: cli.File, river: River) -> Schedule {
   text = read_file(file)
   (Plan.from_json(text).resolve(river)) catch e { fail bad_input("{file}: {e}") }
 }

@@ -163,8 +163,9 @@ fn damaged(text: Str, position: u16, new_byte: u8?) -> List<u8> {
 
 fn try_to_decide(survey: [u8], plan_text: [u8]) {
   river = River.from_json(survey) catch _ { return }
-  releases = (Plan.from_json(plan_text).resolve(river)) catch _ { return }
-  for release in releases {
+  schedule = (Plan.from_json(plan_text).resolve(river)) catch _ { return }
+  for index in 0..schedule.size() {
+    release = schedule.release(index)
     _ = text_report.describe_decision(river, release, decide(river, release))
   }
 }

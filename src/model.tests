@@ -294,7 +294,8 @@ fn compare_on_random_river(edit rng: Rng) -> List<Decision> {
   survey = random_survey(edit rng)
   plan = random_plan(edit rng)
   river = River.from_json(json.encode(survey))
-  releases = Plan.from_json(json.encode(plan)).resolve(river)
+  schedule = Plan.from_json(json.encode(plan)).resolve(river)
+  releases = List.filled_by(schedule.size(), index => schedule.release(index))
   expect releases.size == plan.releases.size
 
   decisions = releases.map(release => decide(river, release))

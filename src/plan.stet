@@ -4,6 +4,7 @@ import json { Json }
 import time { Date }
 import ./clearance { Release }
 import ./lots { Lot, Source }
+import ./network { ReachId }
 import ./river { River }
 
 // The plan as the manager writes it, with lots and reaches given by name.
@@ -81,98 +82,151 @@ pub spec fn Plan.names(self) -> [Text] { @lots.map(lot => lot.name) + @mixes.map
 // Reads a plan in JSON. An unknown field is an error.
 pub fn Plan.from_json(text: [u8]) -> Plan { json.decode_strict<Plan>(text) }
 
-// Looks up the lot and the reach of each proposal, in order.
-pub fn Plan.resolve(self, river: River) -> List<Release> {
-  claim if succeeds { @has_distinct_names() and @has_all_parts() }
-  claim if succeeds {
-    result.size == @releases.size
-      and every index, proposal in @releases { @proposes(proposal, river, result[index]) }
-  }
-
-  lots = @lots_by_name()
-  @releases.map(proposal => {
-    lot = lots.get(proposal.lot) else fail PlanError.unknown_lot(proposal.lot)
-    Release { lot, site: river.find(proposal.reach), date: proposal.date }
-  })
+// A plan whose names have all been matched. Its releases are put together one at a time, since
+// mixes share their sources, and so all the lots at once could be far larger than the plan.
+pub type Schedule {
+  pub readonly plan: Plan,
+  // The site of each proposal.
+  pub readonly sites: List<ReachId>,
+  positions: Map<Text, Size>,
 }
+  claim @plan.has_distinct_names() and @plan.has_all_parts() and @plan.is_indexed_by(@positions)
+  claim @sites.size == @plan.releases.size
+  claim every proposal in @plan.releases { @positions.has(proposal.lot) }
 
-fn Plan.lots_by_name(self) -> Map<Text, Frozen<Lot>> {
+// Checks the whole plan, and looks up the reach of each proposal.
+pub fn Plan.resolve(self, river: River) -> Schedule {
   claim if succeeds {
-    @has_distinct_names()
-      and @has_all_parts()
-      and every name, lot in result { @describes(name, lot) }
-  }
-
-  @check_names()
-  var lots = Map.of(@lots, source => (source.name, Frozen.of(Lot.of(source))))
-  prove every source in @lots {
-    every other: Source { @has_in_lot(source.name, other) == (other == source) }
-  } by {
-    lot_has_only_itself(self, source, other)
-  }
-
-  for mix in parts_first(@mixes) {
-    invariant every name, lot in lots { @describes(name, lot) }
-
-    parts: List<Lot> = mix.of.map(name => lots.get(name) else panic("a part comes before its mix"))
-    proof mix_is_described(self, mix, parts)
-    lots[mix.name] = Frozen.of(Lot.mix(mix.name, parts))
-  }
-
-  lots
-}
-
-fn Plan.check_names(self) {
-  claim succeeds == (@has_distinct_names() and @has_all_parts())
-
-  var names = Set<Text>()
-  for done, name in @lots.map(lot => lot.name) + @mixes.map(mix => mix.name) {
-    invariant every other: Text { names.has(other) == @names()[..done].has(other) }
-    invariant every at in 0..done {
-      every earlier in 0..at { @names()[earlier] != @names()[at] }
+    result.plan == self and every index, site in result.sites {
+      site < river.reaches.size and river.reaches[site].name == @releases[index].reach
     }
-
-    if not names.add(name) { fail PlanError.duplicate_lot(name) }
   }
+
+  positions = @positions_by_name()
+  @check_parts(positions)
+  if mix_on_cycle(@mixes) is some(name) { fail PlanError.mix_contains_itself(name) }
+
+  sites = @releases.map(proposal => {
+    if not positions.has(proposal.lot) { fail PlanError.unknown_lot(proposal.lot) }
+    river.find(proposal.reach)
+  })
+
+  Schedule { plan: self, sites, positions }
+}
+
+pub fn Schedule.size(self) -> Size { @sites.size }
+
+// The release that the plan proposes at this position.
+pub fn Schedule.release(self, index: Size) -> Release {
+  require index < @size()
+  claim @plan.describes(@plan.releases[index].lot, result.lot)
+  claim result.site == @sites[index] and result.date == @plan.releases[index].date
+
+  Proposal { lot: name, date, .. } = @plan.releases[index]
+  lot = Lot.mix(name, @sources_of(name).map(source => Lot.of(source)))
+  Release { lot: Frozen.of(lot), site: @sites[index], date }
+}
+
+// A lot's sources, in the order that the plan lists them. It searches depth first.
+fn Schedule.sources_of(self, name: Str) -> List<Source> {
+  proved require @positions.has(name)
+  claim every source: Source { result.has(source) == @plan.has_in_lot(name, source) }
+
+  var sources = List<Source>(), seen = Set<Text>(), pending: List<Text> = [name]
+  while pending.pop() is some(next) {
+    invariant every part in pending { @positions.has(part) and @plan.is_inside(part, name) }
+    invariant every source in sources { @plan.has_in_lot(name, source) }
+    invariant seen.has(name) or pending.has(name)
+    invariant @plan.is_explored(seen, pending, sources)
+
+    if not seen.add(next) { continue }
+    at = @positions.get(next) else panic("the plan has each part")
+    if at < @plan.lots.size {
+      proof lot_has_only_itself(@plan, @plan.lots[at], @plan.lots[at])
+      sources.push(@plan.lots[at])
+    } else {
+      mix = @plan.mixes[at - @plan.lots.size]
+      proof parts_are_inside(@plan, mix)
+      pending.append(mix.of.reversed())
+    }
+  }
+
+  prove every source: Source {
+    every nesting: Nesting {
+      if @plan.has_within(name, source, nesting) { sources.has(source) }
+    }
+  } by {
+    no_source_is_missed(@plan, seen, sources, name, source, nesting)
+  }
+
+  sources
+}
+
+// Whether every source of the inner lot is in the outer one.
+spec fn Plan.is_inside(self, inner: Str, outer: Str) -> Bool {
+  every source: Source {
+    if @has_in_lot(inner, source) { @has_in_lot(outer, source) }
+  }
+}
+
+// Whether each lot that's been seen is among the sources, and each mix's parts are seen or pending.
+spec fn Plan.is_explored(self, seen: Set<Text>, pending: [Text], sources: [Source]) -> Bool {
+  (every lot in @lots {
+    if seen.has(lot.name) { sources.has(lot) }
+  })
+    and every mix in @mixes {
+      if seen.has(mix.name) {
+        every part in mix.of { seen.has(part) or pending.has(part) }
+      }
+    }
+}
+
+// Whether the map leads from each name to its position in `names`, and has nothing else.
+spec fn Plan.is_indexed_by(self, positions: Map<Text, Size>) -> Bool {
+  (every name, at in positions { at < @names().size and @names()[at] == name })
+    and every at, name in @names() { positions.get(name) == at }
+}
+
+fn Plan.positions_by_name(self) -> Map<Text, Size> {
+  claim succeeds == @has_distinct_names()
+  claim if succeeds { @is_indexed_by(result) }
+
+  var positions = Map<Text, Size>()
+  for at, name in @lots.map(lot => lot.name) + @mixes.map(mix => mix.name) {
+    invariant every other, earlier in positions { earlier < at and @names()[earlier] == other }
+    invariant every earlier in 0..at { positions.get(@names()[earlier]) == earlier }
+
+    if positions.has(name) { fail PlanError.duplicate_lot(name) }
+    positions[name] = at
+  }
+
+  positions
+}
+
+fn Plan.check_parts(self, positions: Map<Text, Size>) {
+  proved require @is_indexed_by(positions)
+  claim succeeds == @has_all_parts()
 
   for mix in @mixes {
     if mix.of.is_empty() { fail PlanError.empty_mix(mix.name) }
-    if mix.of.first_where(part => not names.has(part)) is some(part) {
+    if mix.of.first_where(part => not positions.has(part)) is some(part) {
       fail PlanError.unknown_lot(part)
     }
   }
 }
 
-// Orders the mixes so that each comes after those that it contains.
-fn parts_first(mixes: [Mix]) -> List<Mix> {
-  claim if succeeds {
-    every mix in result { mixes.has(mix) }
-  }
-
-  by_name = Map.of(mixes, mix => (mix.name, mix))
+// The name of a mix that contains itself, if there is one.
+fn mix_on_cycle(mixes: [Mix]) -> Text? {
+  names = Set.of(mixes.map(mix => mix.name))
   edges =
-    mixes.flat_map(mix => mix.of.filter(part => by_name.has(part)).map(part => (mix.name, part)))
-  match graph.dependency_order(by_name.keys(), edges) {
-    :sorted(names) => names.map(name => by_name.get(name) else panic("only mixes are sorted"))
-    :cycle(names) => fail PlanError.mix_contains_itself(names[0])
-  }
+    mixes.flat_map(mix => mix.of.filter(part => names.has(part)).map(part => (mix.name, part)))
+  if graph.dependency_order(names.keys(), edges) is :cycle(cycle) { cycle[0] } else { none }
 }
 
 // A lot that isn't a mix has one source.
 proof fn lot_has_only_itself(plan: Plan, source: Source, other: Source) {
   require plan.has_distinct_names() and plan.lots.has(source)
   claim plan.has_in_lot(source.name, other) == (other == source)
-}
-
-// Lots that match a mix's parts have just the sources that the plan gives the mix.
-proof fn mix_is_described(plan: Plan, mix: Mix, parts: [Lot]) {
-  require plan.has_distinct_names() and plan.mixes.has(mix)
-  require parts.size == mix.of.size and every at, part in parts { plan.describes(mix.of[at], part) }
-  claim every source: Source {
-    plan.has_in_lot(mix.name, source) == any part in parts { part.sources.has(source) }
-  } by {
-    mix_has_what_its_parts_have(plan, mix, source)
-  }
 }
 
 // A source is in a mix exactly when it's in one of the parts, with one less level of nesting.
@@ -186,5 +240,40 @@ proof fn mix_has_what_its_parts_have(plan: Plan, mix: Mix, source: Source) {
     }
   } by {
     prove plan.has_within(mix.name, source, Nesting { depth: max(nesting.depth, 0) + 1 })
+  }
+}
+
+proof fn parts_are_inside(plan: Plan, mix: Mix) {
+  require plan.has_distinct_names() and plan.mixes.has(mix)
+  claim every part in mix.of { plan.is_inside(part, mix.name) }
+
+  prove every source: Source {
+    plan.has_in_lot(mix.name, source) == any part in mix.of { plan.has_in_lot(part, source) }
+  } by {
+    mix_has_what_its_parts_have(plan, mix, source)
+  }
+}
+
+// Once nothing is pending, the search has every source of each name that it saw, at any depth.
+proof fn no_source_is_missed(
+  plan: Plan,
+  seen: Set<Text>,
+  sources: [Source],
+  name: Str,
+  source: Source,
+  nesting: Nesting,
+) {
+  require plan.is_explored(seen, [], sources)
+  claim if seen.has(name) and plan.has_within(name, source, nesting) { sources.has(source) }
+
+  decreases max(nesting.depth, 0)
+
+  if nesting.depth > 0 {
+    inner = Nesting { depth: nesting.depth - 1 }
+    prove every part: Text {
+      if seen.has(part) and plan.has_within(part, source, inner) { sources.has(source) }
+    } by {
+      no_source_is_missed(plan, seen, sources, part, source, inner)
+    }
   }
 }

@@ -17,7 +17,8 @@ const plan = `
 
 fn resolve(text: Str) -> List<Release> {
   survey = `{"reaches": [{"name": "Top"}, {"name": "Lake"}], "connections": [], "populations": []}`
-  Plan.from_json(text).resolve(River.from_json(survey))
+  schedule = Plan.from_json(text).resolve(River.from_json(survey))
+  List.filled_by(schedule.size(), index => schedule.release(index))
 }
 
 fn resolve_with(before: Str, after: Str) -> List<Release> { resolve(plan.replace(before, after)) }

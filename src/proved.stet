@@ -77,9 +77,11 @@ pub spec fn Case.is_safe(self, level: Level) -> Bool {
 
 // The laws below apply to every proposal of every survey and plan that the library accepts.
 pub proof fn every_case_is_faithful(survey: Survey, plan: Plan) {
-  claim if River.new(survey) returns river and plan.resolve(river) returns releases {
+  claim if River.new(survey) returns river and plan.resolve(river) returns schedule {
     every index, proposal in plan.releases {
-      Case { survey, plan, proposal, river, release: releases[index] }.is_faithful()
+      if schedule.release(index) returns release {
+        Case { survey, plan, proposal, river, release }.is_faithful()
+      }
     }
   }
 }
