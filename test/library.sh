@@ -1,5 +1,5 @@
 #!/bin/sh
-# Adds the library to a new project, as a user would, and calls it from there.
+# Adds the library to a new project, as a user would, and uses all that the README offers.
 set -eu
 
 library=$(cd "$(dirname "$0")/.." && pwd)
@@ -12,16 +12,50 @@ stet new . tool empty > /dev/null
 stet add "$library" hatchery/clearance
 
 cp "$library/examples/river.json" "$library/examples/plan.json" src/
-cat > src/user.stet <<'STET'
-import hatchery/clearance { Plan, River, decide }
+sed -n '/^```stet$/,/^```$/p' "$library/README.md" | grep -v '^```' > src/user.stet
+cat > src/user.tests <<'STET'
+import time { Date }
+import hatchery/clearance as library
 
 const river_json: Str = embed "river.json"
 const plan_json: Str = embed "plan.json"
 
-test "another project can decide a release" {
-  river = River.from_json(river_json)
-  schedule = Plan.from_json(plan_json).resolve(river)
-  expect decide(river, schedule.release(1)).verdict == :conditional
+test "the README's example decides each release" {
+  expect verdicts(river_json, plan_json) == [:allowed, :conditional, :refused]
+}
+
+test "a slip in either file can be told apart" {
+  expect verdicts(river_json.replace(`"to": "Reservoir"`, `"to": "Lake"`), plan_json)
+    fails library.RiverError.unknown_reach("Lake")
+  expect verdicts(river_json, plan_json.replace(`"lot": "RB-1"`, `"lot": "RB-9"`))
+    fails library.PlanError.unknown_lot("RB-9")
+}
+
+test "a release can be made, decided and reported without JSON" {
+  weir = library.Barrier { name: "Weir", upstream: :flood_only }
+  conditions = library.Conditions { certificates: ["IPN"] }
+  river = River.new(library.Survey {
+    reaches: [library.SurveyedReach { name: "Top" }, library.SurveyedReach { name: "Pool" }],
+    connections: [library.SurveyedConnection { from: "Top", to: "Pool", barrier: weir }],
+    populations: [
+      library.SurveyedPopulation { name: "Natives", strain: "bull", reaches: ["Top"], conditions },
+    ],
+  })
+
+  date = Date.parse("2027-04-15") else panic("it's a real date")
+  certificates = [library.Certificate { disease: "IPN", issued: date, expires: date }]
+  source = library.Source { name: "A", strain: "brown", fertility: :fertile, certificates }
+  lot = library.Lot.mix("Raceway", [library.Lot.of(source)])
+  release = library.Release { lot: Frozen.of(lot), site: river.find("Pool"), date }
+
+  decision = decide(river, release)
+  expect decision.path == [library.Step { from: 1, to: 0, connection: 0, direction: :upstream }]
+  expect decision.screens == decision.path
+  expect decision.breaches
+    == [library.Breach { source: "A", population: "Natives", fault: :could_interbreed }]
+  expect library.Spread.new(river.network, release.site, :flood).reaches == [1, 0]
+  expect library.describe_decision(river, release, decision).starts_with("CONDITIONAL: Raceway")
+  expect library.describe_waters(river, 0).contains("Pool, from Top downstream past Weir")
 }
 STET
 
