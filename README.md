@@ -54,13 +54,11 @@ field is an error, and so is a name of a reach or a lot that matches none.
 - `releases`: each has a `lot` (or a mix), a `reach` and a `date`, such as `2027-04-15`.
 
 ## The library
-Everything in src/ but main.stet is the library, which reads no files and prints nothing. From a
-module beside it:
+The library reads no files and prints nothing. clearance.stet lists what it offers. To use it in
+another project, run `stet add DIR hatchery/clearance` there, where DIR is this folder:
 
 ```stet
-import ./clearance { Verdict, decide }
-import ./plan { Plan }
-import ./river { River }
+import hatchery/clearance { Plan, River, Verdict, decide }
 
 pub fn verdicts(river_json: Str, plan_json: Str) -> List<Verdict> {
   river = River.from_json(river_json)
@@ -71,7 +69,7 @@ pub fn verdicts(river_json: Str, plan_json: Str) -> List<Verdict> {
 
 To do without JSON, pass a `Survey` to `River.new`, and make lots with `Lot.of` and `Lot.mix`. A
 `Decision` holds the path, the breaches and the screens as data. `Spread.new` finds the reachable
-waters alone.
+waters alone, and `describe_decision` and `describe_waters` give the command's reports.
 
 ## How far you can trust it
 The proofs cover every call that returns. They start at the survey and the plan as they come out of

@@ -1,11 +1,8 @@
 // The command that drives the library. Only this module reads files or prints.
+import clearance { Plan, River, Schedule, decide, describe_decision, describe_waters }
 import cli
 import io
 import system
-import ./clearance { decide }
-import ./plan { Plan, Schedule }
-import ./river { River }
-import ./text_report
 
 // Decides which hatchery fish may be released into which waters.
 type Command =
@@ -41,7 +38,7 @@ fn run(command: Command) -> Outcome {
     :waters(river_file, reach) => {
       river = read_river(river_file)
       site = river.find(reach) catch e { fail bad_input("{river_file}: {e}") }
-      print(text_report.describe_waters(river, site))
+      print(describe_waters(river, site))
       :done
     }
   }
@@ -60,7 +57,7 @@ fn check_releases(river: River, schedule: Schedule) -> Outcome {
     decision = decide(river, release)
     if decision.verdict is not :allowed { outcome = :not_cleared }
     if index > 0 { print("\n") }
-    print(text_report.describe_decision(river, release, decision))
+    print(describe_decision(river, release, decision))
   }
 
   outcome

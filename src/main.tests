@@ -1,10 +1,9 @@
 // These tests run the real main on a simulated machine.
+import clearance { Mix, Proposal, Source }
 import json
 import random
 import tasks
 import server/scenarios { CommandResult, run_command, start_command, write_file }
-import ./lots { Source }
-import ./plan { Mix, Proposal }
 import ./samples { certified, day, fish }
 
 const river_json: Str = embed "../examples/river.json"
@@ -166,7 +165,7 @@ fn try_to_decide(survey: [u8], plan_text: [u8]) {
   schedule = (Plan.from_json(plan_text).resolve(river)) catch _ { return }
   for index in 0..schedule.size() {
     release = schedule.release(index)
-    _ = text_report.describe_decision(river, release, decide(river, release))
+    _ = describe_decision(river, release, decide(river, release))
   }
 }
 

@@ -5,7 +5,7 @@ import time { Date }
 import ./clearance { Release }
 import ./lots { Lot, Source }
 import ./network { ReachId }
-import ./river { River }
+import ./river { River, RiverError }
 
 // The plan as the manager writes it, with lots and reaches given by name.
 pub data Plan is Json { lots: List<Source>, mixes: List<Mix> = [], releases: List<Proposal> }
@@ -32,14 +32,14 @@ PlanError is Shown {
 }
 
 // How many mixes there may be on the way down to a source. Unlike an Int, it has no limit.
-pub spec data Nesting { depth: Int }
+spec data Nesting { depth: Int }
 
 // Whether the source is the lot with this name, or is in the mix with this name at any depth.
 pub spec fn Plan.has_in_lot(self, name: Str, source: Source) -> Bool {
   any nesting: Nesting { @has_within(name, source, nesting) }
 }
 
-pub spec fn Plan.has_within(self, name: Str, source: Source, nesting: Nesting) -> Bool {
+spec fn Plan.has_within(self, name: Str, source: Source, nesting: Nesting) -> Bool {
   decreases max(nesting.depth, 0)
 
   if @lots.has(source) and source.name == name { return true }
@@ -80,7 +80,7 @@ pub spec fn Plan.has_all_parts(self) -> Bool {
 pub spec fn Plan.names(self) -> [Text] { @lots.map(lot => lot.name) + @mixes.map(mix => mix.name) }
 
 // Reads a plan in JSON. An unknown field is an error.
-pub fn Plan.from_json(text: [u8]) -> Plan { json.decode_strict<Plan>(text) }
+pub fn Plan.from_json(text: [u8]) -> Plan fails json.Error { json.decode_strict<Plan>(text) }
 
 // A plan whose names have all been matched. Its releases are put together one at a time, since
 // mixes share their sources, and so all the lots at once could be far larger than the plan.
@@ -95,7 +95,7 @@ pub type Schedule {
   claim every proposal in @plan.releases { @positions.has(proposal.lot) }
 
 // Checks the whole plan, and looks up the reach of each proposal.
-pub fn Plan.resolve(self, river: River) -> Schedule {
+pub fn Plan.resolve(self, river: River) -> Schedule fails PlanError | RiverError {
   claim if succeeds {
     result.plan == self and every index, site in result.sites {
       site < river.reaches.size and river.reaches[site].name == @releases[index].reach

@@ -111,7 +111,7 @@ pub spec fn Survey.has_homes_of(self, population: SurveyedPopulation) -> Bool {
   not population.reaches.is_empty() and every home in population.reaches { @has_reach(home) }
 }
 
-pub fn River.new(survey: Survey) -> River {
+pub fn River.new(survey: Survey) -> River fails RiverError {
   claim succeeds == survey.is_valid()
   claim if succeeds { result.is_of(survey) }
 
@@ -122,7 +122,7 @@ pub fn River.new(survey: Survey) -> River {
 }
 
 // Reads a survey in JSON. An unknown field is an error, since it may be a misspelled condition.
-pub fn River.from_json(text: [u8]) -> River {
+pub fn River.from_json(text: [u8]) -> River fails RiverError | json.Error {
   claim if succeeds {
     json.decode_strict<Survey>(text) returns survey and result.is_of(survey)
   }
@@ -130,7 +130,7 @@ pub fn River.from_json(text: [u8]) -> River {
   River.new(json.decode_strict<Survey>(text))
 }
 
-pub fn River.find(self, name: Str) -> ReachId {
+pub fn River.find(self, name: Str) -> ReachId fails RiverError {
   claim succeeds == any reach in @reaches { reach.name == name }
   claim if succeeds { result < @reaches.size and @reaches[result].name == name }
 

@@ -1,0 +1,77 @@
+// Decides which hatchery fish may be released into which waters. This is all that the library shows
+// to other projects, and to its own command.
+
+pub module
+
+import ./src/clearance as decisions
+import ./src/conditions
+import ./src/lots
+import ./src/network
+import ./src/plan
+import ./src/river as rivers
+import ./src/spread
+import ./src/text_report
+
+// The river, and the survey that it's made from.
+pub type River = rivers.River
+pub type RiverError = rivers.RiverError
+pub type Survey = rivers.Survey
+pub type SurveyedReach = rivers.SurveyedReach
+pub type SurveyedConnection = rivers.SurveyedConnection
+pub type SurveyedPopulation = rivers.SurveyedPopulation
+
+// Where fish can swim.
+pub type Network = network.Network
+pub type ReachId = network.ReachId
+pub type Connection = network.Connection
+pub type Barrier = network.Barrier
+pub type Passage = network.Passage
+pub type Level = network.Level
+pub type Direction = network.Direction
+pub type Step = network.Step
+pub type Spread = spread.Spread
+
+// What a reach demands of them.
+pub type Reach = conditions.Reach
+pub type Population = conditions.Population
+pub type Conditions = conditions.Conditions
+pub type Breach = conditions.Breach
+pub type Fault = conditions.Fault
+
+// The hatchery's fish, and its plan for them.
+pub type Lot = lots.Lot
+pub type Source = lots.Source
+pub type Fertility = lots.Fertility
+pub type Certificate = lots.Certificate
+pub type Plan = plan.Plan
+pub type PlanError = plan.PlanError
+pub type Mix = plan.Mix
+pub type Proposal = plan.Proposal
+pub type Schedule = plan.Schedule
+
+// A release, and what's decided about it.
+pub type Release = decisions.Release
+pub type Decision = decisions.Decision
+pub type Verdict = decisions.Verdict
+
+// Applies the conditions of every reach that the fish can get to, at normal level and in flood.
+pub fn decide(river: River, release: Release) -> Decision {
+  require release.site < river.reaches.size
+  claim result == decisions.decide(river, release)
+
+  decisions.decide(river, release)
+}
+
+// Words a decision for a person to read.
+pub fn describe_decision(river: River, release: Release, decision: Decision) -> Text {
+  claim result == text_report.describe_decision(river, release, decision)
+
+  text_report.describe_decision(river, release, decision)
+}
+
+// Lists the reaches that fish can get to from a site, nearest first, and how they come to each.
+pub fn describe_waters(river: River, site: ReachId) -> Text {
+  require site < river.reaches.size
+
+  text_report.describe_waters(river, site)
+}
