@@ -83,7 +83,8 @@ the JSON reader, and none of them can tell whether the survey matches the real r
 - Each release has its own site, its own date and just the sources that the plan gives its lot,
   however deeply the mixes are nested.
 - A plan is never accepted if it gives two lots or mixes one name, has an empty mix, or has a mix or
-  a release that names a lot or a reach that doesn't exist.
+  a release that names a lot or a reach that doesn't exist. Any other plan is accepted, unless a mix
+  is found to contain itself. Finding such a mix is only tested.
 
 **Proved, of each decision.** src/proved.stet also states the first three in terms of the names in
 the survey and the plan.
@@ -107,13 +108,14 @@ What the lines say, and turning that success into exit code 0, are only tested.
 
 **Only tested,** by examples:
 - Reading JSON: the defaults, and refusing unknown fields and impossible dates.
-- That a mix which contains itself is refused, and which message each slip gets.
+- Finding a mix that contains itself, in every way that three mixes can contain each other.
+- Which message each slip gets.
 - Reading the files, writing the output and the exit codes.
 - That it finishes without a panic. A river of 100,000 reaches with 200 releases takes about a second.
 - That the command's memory is in proportion to the plan, however its lots are mixed.
 
 **Only tested,** against a slow model on over 2,000 random rivers and plans:
-- That a plan with no slip in it is accepted, in whatever order its mixes are listed.
+- That no mix is wrongly found to contain itself, in whatever order the mixes are listed.
 - How a tie for the nearest reach or the shortest path is broken, and that every screen is needed.
 - Which breaches and other objectors are listed.
 - The words of every line that `check` and `waters` print.

@@ -77,6 +77,13 @@ pub spec fn Plan.has_all_parts(self) -> Bool {
   }
 }
 
+// Whether each name that the plan uses means exactly one lot or reach, and no mix is empty.
+pub spec fn Plan.has_matched_names(self, river: River) -> Bool {
+  @has_distinct_names() and @has_all_parts() and every proposal in @releases {
+    @names().has(proposal.lot) and any reach in river.reaches { reach.name == proposal.reach }
+  }
+}
+
 pub spec fn Plan.names(self) -> [Text] { @lots.map(lot => lot.name) + @mixes.map(mix => mix.name) }
 
 // Reads a plan in JSON. An unknown field is an error.
@@ -96,6 +103,7 @@ pub type Schedule {
 
 // Checks the whole plan, and looks up the reach of each proposal.
 pub fn Plan.resolve(self, river: River) -> Schedule fails PlanError | RiverError {
+  claim succeeds == (@has_matched_names(river) and mix_on_cycle(@mixes) is none)
   claim if succeeds {
     result.plan == self and every index, site in result.sites {
       site < river.reaches.size and river.reaches[site].name == @releases[index].reach
@@ -114,7 +122,11 @@ pub fn Plan.resolve(self, river: River) -> Schedule fails PlanError | RiverError
   Schedule { plan: self, sites, positions }
 }
 
-pub fn Schedule.size(self) -> Size { @sites.size }
+pub fn Schedule.size(self) -> Size {
+  claim result == @plan.releases.size
+
+  @sites.size
+}
 
 // The release that the plan proposes at this position.
 pub fn Schedule.release(self, index: Size) -> Release {

@@ -43,6 +43,27 @@ test "a mix can't be empty, or contain itself" {
   expect resolve_with(`["B"]`, `["Outer"]`) fails PlanError.mix_contains_itself(_)
 }
 
+fn is_part_of(mixes: [Mix], inner: Str, outer: Str, depth: Int) -> Bool {
+  depth > 0 and mixes.any(mix => {
+    mix.name == outer
+      and mix.of.any(part => part == inner or is_part_of(mixes, inner, part, depth - 1))
+  })
+}
+
+test "of all plans with three mixes, just those with a mix that contains itself are refused" {
+  names: List<Text> = ["X", "Y", "Z"]
+  mixes = names.map(name => Mix { name, of: names.filter(_ => each(true, false)) + ["A"] })
+  text = json.encode(Plan { ..Plan.from_json(plan), mixes, releases: [] })
+
+  on_cycle = names.filter(name => is_part_of(mixes, name, name, names.size))
+  _ = resolve(text) catch PlanError.mix_contains_itself(name) {
+    expect on_cycle.has(name)
+    return
+  }
+
+  expect on_cycle == []
+}
+
 test "a slip in a mix is refused, even if no release uses the mix" {
   unused = `"mixes": [{"name": "Spare", "of": ["A", "B", "C"]}, `
   expect resolve_with(`"mixes": [`, unused) fails PlanError.unknown_lot("C")
