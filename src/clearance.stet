@@ -68,7 +68,7 @@ pub fn decide(river: River, release: Release) -> Decision {
   claim if result.verdict is :allowed {
     if is_unrestricted(river, release.site, :normal)
         and is_unrestricted(river, release.site, :flood) {
-      result.deciding_reach == release.site and result.level is :normal
+      result.deciding_reach == release.site and result.path.is_empty() and result.level is :normal
     } else {
       asks_anything(river.reaches[result.deciding_reach])
         and (result.level is :flood) == is_unrestricted(river, release.site, :normal)
