@@ -102,7 +102,7 @@ the survey and the plan.
 - For a conditional release, every path to a reach that objects goes through a listed screen, and
   each screen is on a crossing that only a flood opens.
 
-**Proved, of the report:** it has a line for each of the decision's screens, and no name can add a
+**Proved, of a decision's report:** it has a line for each of the decision's screens, and no name can add a
 line to it. The check of a plan's releases counts as a success exactly when all of them are allowed.
 What the lines say, and turning that success into exit code 0, are only tested.
 
@@ -110,6 +110,7 @@ What the lines say, and turning that success into exit code 0, are only tested.
 - Reading JSON: the defaults, and refusing unknown fields and impossible dates.
 - Finding a mix that contains itself, in every way that three mixes can contain each other.
 - Which message each slip gets.
+- That no name can add a line to what `waters` prints.
 - Reading the files, writing the output and the exit codes.
 - That it finishes without a panic. A river of 100,000 reaches with 200 releases takes about a second.
 - That the command's memory is in proportion to the plan, however its lots are mixed.

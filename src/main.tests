@@ -92,6 +92,15 @@ test "a name can't forge a line of the report" with scenarios {
   })
 }
 
+test "a name can't forge a line of the list of waters" with scenarios {
+  with_tool(() => {
+    name = each("Mill Pool", "Mill Weir", "Alder cutthroat")
+    write_file("edited", river_json.replace(name, `x\n  Quarry Pond`))
+    expect run_command("waters edited Reservoir").stdout.lines().size
+      == run_command("waters river Reservoir").stdout.lines().size
+  })
+}
+
 test "bad input decides nothing, and the message names the file" with scenarios {
   with_tool(() => {
     expect run_command("check river x") == rejection("x: no such file or folder")
