@@ -11,6 +11,13 @@
   but its own. Sterile fish may reach it unless its own conditions say otherwise.
 - **Which reach decides an allowed release?** Here it's the nearest that has any conditions, looking
   at normal level first and then in flood. If there's none, it's the release site.
+- **Should `"strains": null` be an error?** Here it's the same as leaving the field out, so any
+  strain is permitted. But some programs write an empty list as null, and `[]` closes the water.
+  Refusing null would be safer, and would turn away files that use it for "no limit".
+- **Should a blank strain be an error?** Here it's a name like any other. So if a population and a
+  fertile lot both leave it blank, the lot counts as native and may be allowed.
+- **Should a plan with no releases pass?** Here `check` prints nothing and exits with 0. The
+  alternative is to call it bad input.
 
 ## Rules that must always hold
 1. No release is allowed if its fish could get to a reach whose conditions they don't meet, at
@@ -35,6 +42,8 @@
   normal level, even if fewer screens farther away would do.
 - "Nearest" counts connections. A tie goes to the connection that's listed first, counting from the
   release site.
+- Two populations may share a name. A population or a required disease that's listed twice gives
+  the same "Not met" line twice.
 - Lots and mixes can't share a name, and a mix can't be empty or contain itself.
 - Certificates are judged on the day of the release, however long the fish would take to travel.
 - Each release is decided by itself. Any error in the files stops the run before it decides any.

@@ -71,6 +71,9 @@ To do without JSON, pass a `Survey` to `River.new`, and make lots with `Lot.of` 
 `Decision` holds the path, the breaches and the screens as data. `Spread.new` finds the reachable
 waters alone, and `describe_decision` and `describe_waters` give the command's reports.
 
+A reach's id is its position in the survey. So use a schedule, a release or a decision only with the
+river that it came from, since another river would read its ids as other reaches.
+
 ## How far you can trust it
 The proofs cover every call that returns. They start at the survey and the plan as they come out of
 the JSON reader, and none of them can tell whether the survey matches the real river.
@@ -121,7 +124,7 @@ What the lines say, and turning that success into exit code 0, are only tested.
 - Which breaches and other objectors are listed.
 - The words of every line that `check` and `waters` print.
 
-**Checked at run time:** that a site and each connection name reaches of the river, and that a mix
+**Checked at run time:** that each id, step or position that's passed in is in range, and that a mix
 has parts. A caller of the library who breaks one of these gets a panic. The command reports them as
 bad input. It's also checked that a released lot has a source, since the function that finds a mix
 which contains itself has no claims. A fault there couldn't drop a source.
