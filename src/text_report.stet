@@ -112,6 +112,4 @@ proof fn line_is_added(text: [u8], line: [u8]) {
   require not line.has('\n') and (text.size == 0 or text[text.size - 1] == '\n')
   claim (text + line + ['\n']).parts('\n')
     == text.parts('\n')[..text.parts('\n').size - 1] + [line, []]
-
-  if text.size > 0 { parts_join(text[..text.size - 1], '\n', []) }
 }
