@@ -124,7 +124,8 @@ What the lines say, and turning that success into exit code 0, are only tested.
 - Which breaches and other objectors are listed.
 - The words of every line that `check` and `waters` print.
 
-**Checked at run time:** that each id, step or position that's passed in is in range, and that a mix
-has parts. A caller of the library who breaks one of these gets a panic. The command reports them as
-bad input. It's also checked that a released lot has a source, since the function that finds a mix
-which contains itself has no claims. A fault there couldn't drop a source.
+**Checked at run time:** that a site and each connection name reaches of the river, that a mix has
+parts, and that a schedule has the release that's asked for. A caller of the library who breaks one
+of these gets a panic, where the command reports bad input. It's also checked that a released lot
+has a source, since the function that finds a mix which contains itself has no claims. A fault there
+couldn't drop a source.
