@@ -133,6 +133,54 @@ test "each slip in the files has its own message" with scenarios {
   })
 }
 
+// Creek flows into Pool, and nothing keeps the fertile rainbows out of either.
+const open_creek = `
+  {
+    "reaches": [{"name": "Pool"}, {"name": "Creek"}],
+    "connections": [{"from": "Creek", "to": "Pool"}],
+    "populations": []
+  }
+  `
+
+const rainbows = `
+  {
+    "lots": [{"name": "RB-1", "strain": "rainbow", "fertility": "fertile", "certificates": []}],
+    "releases": [{"lot": "RB-1", "reach": "Pool", "date": "2027-04-15"}]
+  }
+  `
+
+fn creek_with_strains(strains: Str) -> Text {
+  open_creek.replace(`"Creek"}]`, `"Creek", "conditions": {"strains": ` + strains + "}}]")
+}
+
+fn creek_with_natives(fields: Str) -> Text {
+  open_creek.replace("[]", `[{"name": "Natives", "reaches": ["Creek"], ` + fields + "}]")
+}
+
+fn run_on(survey: Str, plan: Str, command: Str = "check river plan") -> CommandResult {
+  write_file("river", survey)
+  write_file("plan", plan)
+  run_command(command)
+}
+
+test "a null list of strains is bad input, in a reach or a population" with scenarios {
+  with_tool(() => {
+    command = each("check river plan", "waters river Pool")
+    expect run_on(creek_with_strains("null"), rainbows, command)
+      == rejection(`river: "reaches[1].conditions.strains": is null`)
+    survey = creek_with_natives(`"strain": "cutthroat", "conditions": {"strains": null}`)
+    expect run_on(survey, rainbows, command)
+      == rejection(`river: "populations[0].conditions.strains": is null`)
+  })
+}
+
+test "no list of strains permits any, and an empty list permits none" with scenarios {
+  with_tool(() => {
+    expect run_on(open_creek, rainbows).exit_code == 0
+    expect run_on(creek_with_strains("[]"), rainbows).stdout.starts_with("REFUSED: RB-1")
+  })
+}
+
 test "waters lists what's in reach at each level" with scenarios {
   with_tool(() => {
     expect run_command("waters river Reservoir") == CommandResult {
