@@ -33,7 +33,8 @@ program can notice a connection that was left out.
 
 ## The files
 Both are JSON, and examples/ has one of each. A field that's marked `?` may be left out. An unknown
-field is an error, and so is a name of a reach or a lot that matches none.
+field is an error, and so is a name of a reach or a lot that matches none. So is a null,
+except that `"barrier": null` means no barrier.
 
 **The river**
 - `reaches`: each has a `name` and `conditions?`.
