@@ -181,6 +181,65 @@ test "no list of strains permits any, and an empty list permits none" with scena
   })
 }
 
+test "a blank strain isn't native, and isn't permitted" with scenarios {
+  with_tool(() => {
+    expect run_on(creek_with_natives(`"strain": ""`), rainbows.replace("rainbow", ""))
+      == rejection(`river: "populations[0].strain": can't be blank`)
+    expect run_on(creek_with_strains(`["rainbow", " "]`), rainbows)
+      == rejection(`river: "reaches[1].conditions.strains[1]": can't be blank`)
+  })
+}
+
+test "a blank disease is bad input, even in a lot that no release uses" with scenarios {
+  with_tool(() => {
+    spare = `[]}, {"name": "RB-2", "strain": "rainbow", "fertility": "sterile", "certificates": [`
+      + `{"disease": " \t", "issued": "2027-01-01", "expires": "2027-12-31"}]}`
+    expect run_on(open_creek, rainbows.replace("[]}", spare))
+      == rejection(`plan: "lots[1].certificates[0].disease": can't be blank`)
+  })
+}
+
+fn with_barrier(survey: Str, barrier: Str) -> Text {
+  survey.replace(`"to": "Pool"`, `"to": "Pool", "barrier": ` + barrier)
+}
+
+test "a blank name is bad input" with scenarios {
+  with_tool(() => {
+    expect run_on(open_creek, rainbows.replace("RB-1", ""))
+      == rejection(`plan: "lots[0].name": can't be blank`)
+    survey = with_barrier(open_creek, `{"name": "", "upstream": "blocked"}`)
+    expect run_on(survey, rainbows, each("check river plan", "waters river Pool"))
+      == rejection(`river: "connections[0].barrier.name": can't be blank`)
+  })
+}
+
+test "a null barrier is no barrier, and a strain is never trimmed" with scenarios {
+  with_tool(() => {
+    survey = with_barrier(creek_with_natives(`"strain": "rainbow"`), "null")
+      .replace(`"name": "Pool"`, `"name": "Pool", "conditions": {"sterile_only": false}`)
+    padded = `{"name": "RB-2", "strain": "rainbow ", "fertility": "fertile", "certificates": []}`
+    plan = rainbows
+      .replace("[]}", "[]}, " + padded)
+      .replace(`15"}`, `15"}, {"lot": "RB-2", "reach": "Pool", "date": "2027-04-15"}`)
+    expect run_on(survey, plan) == CommandResult {
+      exit_code: 1,
+      stdout: """
+        ALLOWED: RB-1 into Pool on 2027-04-15
+          Deciding reach: Creek, at normal level
+          Path: Pool
+            upstream to Creek
+
+        REFUSED: RB-2 into Pool on 2027-04-15
+          Deciding reach: Creek, at normal level
+          Path: Pool
+            upstream to Creek
+          Not met: RB-2 is fertile and not of the native strain (protecting Natives)
+
+        """,
+    }
+  })
+}
+
 test "waters lists what's in reach at each level" with scenarios {
   with_tool(() => {
     expect run_command("waters river Reservoir") == CommandResult {
