@@ -53,3 +53,47 @@ test "a null is refused anywhere in a plan" (plan: Plan) {
     expect refused == field.label
   }
 }
+
+fn texts_inside(take file: Tree) -> List<Field> {
+  fields_inside(file).filter(field => file.edit_at(field.path, value => value is :text(_)) == true)
+}
+
+// These hold a fixed word or a date. Every other text is a name, a strain or a disease.
+const fixed_forms = ["upstream", "downstream", "fertility", "issued", "expires", "date"]
+
+fn Field.is_free_text(self) -> Bool { not fixed_forms.any(name => @label.ends_with(".{name}")) }
+
+// Checks each text in a file. `read_back` reads such a file, and writes it again.
+fn expect_just_blanks_are_refused(text: Str, read_back: fn(Str) -> Text fails json.Error) {
+  file = json.parse(text).tree()
+  for field in texts_inside(file) {
+    for blank in ["", " ", "\t", "\r", "\n", " \r\n\t "] {
+      _ = read_back(with_value(file, field, :text(blank))) catch e {
+        expect e.path == field.label
+        if field.is_free_text() { expect "{e}".contains("blank") }
+        continue
+      }
+
+      panic("{field.label} was left blank")
+    }
+
+    if not field.is_free_text() { continue }
+
+    // The first four are white space to `is_blank` or `trim`, but they aren't blank here.
+    for other in ["\u{b}", "\u{c}", "\u{a0}", "\u{200b}", "\u{0}", " x", "x\n"] {
+      edited = with_value(file, field, :text(other))
+      expect json.equals(read_back(edited), edited)
+    }
+  }
+}
+
+test "a blank is refused anywhere in a survey, and other text is kept" (survey: Survey) {
+  expect_just_blanks_are_refused(
+    json.encode(survey),
+    text => json.encode(json.decode_strict<Survey>(text)),
+  )
+}
+
+test "a blank is refused anywhere in a plan, and other text is kept" (plan: Plan) {
+  expect_just_blanks_are_refused(json.encode(plan), text => json.encode(Plan.from_json(text)))
+}

@@ -4,7 +4,7 @@ part proofs/names
 
 import time { Date }
 import ./clearance { Decision, Release, decide, does_harm, is_harmless }
-import ./conditions { meets }
+import ./conditions { Conditions, meets }
 import ./lots { Source }
 import ./network { Level, Passage, ReachId, Step }
 import ./plan { Plan, Proposal }
@@ -114,6 +114,29 @@ pub proof fn listed_natives_are_never_hybridized(
   }
 
   verdict_follows_the_files(case)
+}
+
+// Whether the text has anything but spaces, tabs, carriage returns and line feeds.
+pub spec fn is_filled(text: Str) -> Bool {
+  any byte in text.bytes { byte != ' ' and byte != '\t' and byte != '\r' and byte != '\n' }
+}
+
+pub spec fn has_no_blank(conditions: Conditions) -> Bool {
+  (if conditions.strains is some(strains) { every strain in strains { is_filled(strain) } })
+    and every disease in conditions.certificates { is_filled(disease) }
+}
+
+// No verdict rests on a blank strain or disease, however the river and the release were made.
+pub proof fn no_blank_gets_a_verdict(river: River, release: Release) {
+  claim every source in release.lot.sources {
+    is_filled(source.strain) and every held in source.certificates { is_filled(held.disease) }
+  }
+
+  claim every reach in river.reaches {
+    has_no_blank(reach.conditions) and every natives in reach.populations {
+      is_filled(natives.strain) and has_no_blank(natives.conditions)
+    }
+  }
 }
 
 // The reported path leads from the proposed site to the deciding reach, by surveyed connections.
