@@ -11,8 +11,6 @@
   but its own. Sterile fish may reach it unless its own conditions say otherwise.
 - **Which reach decides an allowed release?** Here it's the nearest that has any conditions, looking
   at normal level first and then in flood. If there's none, it's the release site.
-- **Should a blank strain be an error?** Here it's a name like any other. So if a population and a
-  fertile lot both leave it blank, the lot counts as native and may be allowed.
 - **Should a plan with no releases pass?** Here `check` prints nothing and exits with 0. The
   alternative is to call it bad input.
 
@@ -30,7 +28,7 @@
 8. Each decision is about what the manager wrote: every population, connection and barrier of the
    survey, and the release's own site, date and sources.
 9. The report lists every crossing that a conditional release has to screen.
-10. A null never drops a protection, and never satisfies one.
+10. A null or a blank never drops a protection, and never satisfies one.
 
 ## Other rules
 - Names of reaches, lots, strains and diseases are compared exactly, including case and spaces.

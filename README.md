@@ -36,6 +36,9 @@ Both are JSON, and examples/ has one of each. A field that's marked `?` may be l
 field is an error, and so is a name of a reach or a lot that matches none. So is a null,
 except that `"barrier": null` means no barrier.
 
+A blank name, strain or disease is an error too, even where no release uses it. Text is blank if it's
+empty, or has nothing but spaces, tabs, carriage returns and line feeds. Other text is never trimmed.
+
 **The river**
 - `reaches`: each has a `name` and `conditions?`.
 - `connections`: water flows `from` one reach `to` another, past a `barrier?`. Channels may split,
@@ -71,6 +74,10 @@ pub fn verdicts(river_json: Str, plan_json: Str) -> List<Verdict> {
 To do without JSON, pass a `Survey` to `River.new`, and make lots with `Lot.of` and `Lot.mix`. A
 `Decision` holds the path, the breaches and the screens as data. `Spread.new` finds the reachable
 waters alone, and `describe_decision` and `describe_waters` give the command's reports.
+
+Each name, strain and disease in a `Survey`, a `Plan` or a `Source` is a `Name`, which is text that
+isn't blank. Putting blank text there panics at once, so there's never a verdict on it. For text
+that comes from outside, call `Name.of(text)`, which returns none if it's blank.
 
 A reach's id is its position in the survey. So use a schedule, a release or a decision only with the
 river that it came from, since another river would read its ids as other reaches.

@@ -6,11 +6,15 @@ pub module
 import ./src/clearance as decisions
 import ./src/conditions
 import ./src/lots
+import ./src/names
 import ./src/network
 import ./src/plan
 import ./src/river as rivers
 import ./src/spread
 import ./src/text_report
+
+// A name, a strain or a disease, which is any text that isn't blank.
+pub type Name = names.Name
 
 // The river, and the survey that it's made from.
 pub type River = rivers.River

@@ -2,23 +2,24 @@
 import json { Json }
 import time { Date }
 import ./lots { Lot, Source }
+import ./names { Name }
 
 pub data Conditions {
   // The only strains that are permitted. None permits any, and an empty list permits no fish.
-  strains: List<Text>? = none,
+  strains: List<Name>? = none,
   sterile_only: Bool = false,
   // The diseases that fish have to be certified free of on the day of their release.
-  certificates: List<Text> = [],
+  certificates: List<Name> = [],
 }
 
 // Some programs write an empty list as null, so a null mustn't be read as "any strain".
 pub Conditions is Json { null_is_none = false }
 
 // Protected native fish. Whatever their conditions say, no other strain may breed with them.
-pub data Population { name: Text, strain: Text, conditions: Conditions = Conditions {} }
+pub data Population { name: Name, strain: Name, conditions: Conditions = Conditions {} }
 
 pub data Reach {
-  name: Text,
+  name: Name,
   conditions: Conditions = Conditions {},
   populations: List<Frozen<Population>> = [],
 }

@@ -1,17 +1,18 @@
 // The hatchery's fish.
 import json { Json }
 import time { Date }
+import ./names { Name }
 
 pub type Fertility = fertile | sterile
 
 // Says that fish are free of a disease, from the day that it's issued through the day it expires.
-pub data Certificate { disease: Text, issued: Date, expires: Date }
+pub data Certificate { disease: Name, issued: Date, expires: Date }
   where issued <= expires, "expires before it's issued"
 
 // Fish that share a strain, a fertility and a set of certificates.
 pub data Source is Json {
-  name: Text,
-  strain: Text,
+  name: Name,
+  strain: Name,
   fertility: Fertility,
   certificates: List<Certificate>,
 }

@@ -6,6 +6,7 @@ import time { Date }
 import ./clearance { Decision, Verdict, decide }
 import ./conditions { Breach, Conditions, Fault }
 import ./lots { Certificate, Fertility, Source }
+import ./names { Name }
 import ./network { Barrier, Level, Passage, Step }
 import ./plan { Mix, Plan, Proposal }
 import ./river { River, Survey, SurveyedConnection, SurveyedPopulation, SurveyedReach }
@@ -328,13 +329,13 @@ test "decisions match the model, from any seed" (seed: u64) {
 
 // There are few of each thing, so that they often overlap.
 const reach_names: List<Text> = ["a", "b", "c", "d", "e", "f", "g"]
-const strains: List<Text> = ["rainbow", "cutthroat"]
-const diseases: List<Text> = ["IPN", "VHS"]
+const strains: List<Name> = ["rainbow", "cutthroat"]
+const diseases: List<Name> = ["IPN", "VHS"]
 const dates: List<Date> = [day("2027-04-01"), day("2027-04-02"), day("2027-04-03")]
 
 fn pick<T: Copy + Owned>(edit rng: Rng, choices: [T]) -> T { choices[rng.below(choices.size)] }
 
-fn some_of(edit rng: Rng, choices: [Text]) -> List<Text> { choices.filter(_ => rng.below(2) == 0) }
+fn some_of(edit rng: Rng, choices: [Name]) -> List<Name> { choices.filter(_ => rng.below(2) == 0) }
 
 fn random_conditions(edit rng: Rng) -> Conditions {
   var conditions = Conditions { sterile_only: rng.below(20) == 0 }
@@ -377,7 +378,7 @@ fn random_certificate(edit rng: Rng) -> Certificate {
 }
 
 fn random_plan(edit rng: Rng) -> Plan {
-  names: List<Text> = ["lot 1", "lot 2", "lot 3", "lot 4", "mix 1", "mix 2", "mix 3"]
+  names: List<Name> = ["lot 1", "lot 2", "lot 3", "lot 4", "mix 1", "mix 2", "mix 3"]
   lots = names[..4].map(name => Source {
     name,
     strain: pick(edit rng, strains),

@@ -1,5 +1,6 @@
 // How reaches are joined, and which way fish can swim between them.
 import json { Json }
+import ./names { Name }
 
 // A reach's position in the river's list of reaches.
 pub type ReachId = Size
@@ -12,7 +13,7 @@ pub type Direction = upstream | downstream
 pub type Passage = passable | flood_only | blocked
 
 // A dam or a waterfall. Fish wash down over most of those that they can't climb.
-pub data Barrier is Json { name: Text, upstream: Passage, downstream: Passage = :passable }
+pub data Barrier is Json { name: Name, upstream: Passage, downstream: Passage = :passable }
 
 // Water flows from the `upstream` reach into the `downstream` one.
 pub data Connection { upstream: ReachId, downstream: ReachId, barrier: Barrier? = none }
@@ -108,7 +109,7 @@ pub proof fn unmarked_barrier_lets_fish_down(
   network: Network,
   step: Step,
   level: Level,
-  name: Text,
+  name: Name,
   upstream: Passage,
 ) {
   require follows(network.connections, step) and step.direction is :downstream

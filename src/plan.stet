@@ -4,6 +4,7 @@ import json { Json }
 import time { Date }
 import ./clearance { Release }
 import ./lots { Lot, Source }
+import ./names { Name }
 import ./network { ReachId }
 import ./river { River, RiverError }
 
@@ -11,8 +12,8 @@ import ./river { River, RiverError }
 pub data Plan is Json { lots: List<Source>, mixes: List<Mix> = [], releases: List<Proposal> }
 
 // A lot that's made of other lots, which may be mixes too.
-pub data Mix { name: Text, of: List<Text> }
-pub data Proposal { lot: Text, reach: Text, date: Date }
+pub data Mix { name: Name, of: List<Name> }
+pub data Proposal { lot: Name, reach: Name, date: Date }
 
 pub type PlanError =
   | duplicate_lot(name: Text)

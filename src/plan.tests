@@ -51,7 +51,7 @@ fn is_part_of(mixes: [Mix], inner: Str, outer: Str, depth: Int) -> Bool {
 }
 
 test "of all plans with three mixes, just those with a mix that contains itself are refused" {
-  names: List<Text> = ["X", "Y", "Z"]
+  names: List<Name> = ["X", "Y", "Z"]
   mixes = names.map(name => Mix { name, of: names.filter(_ => each(true, false)) + ["A"] })
   text = json.encode(Plan { ..Plan.from_json(plan), mixes, releases: [] })
 

@@ -39,7 +39,7 @@ pub spec fn accepts(survey: Survey, name: Str, source: Source, date: Date) -> Bo
     if reach.name == name { meets(source, reach.conditions, date) }
   })
     and every natives in survey.populations {
-      if natives.reaches.has(name) {
+      if natives.reaches.any(home => home == name) {
         meets(source, natives.conditions, date)
           and (source.fertility is :sterile or source.strain == natives.strain)
       }
@@ -110,7 +110,7 @@ pub proof fn listed_natives_are_never_hybridized(
   require case.plan.has_in_lot(case.proposal.lot, source) and source.fertility is :fertile
   require is_route(case.survey, level, case.proposal.reach, route.passed, route.end)
   claim every natives in case.survey.populations {
-    if natives.reaches.has(route.end) { natives.strain == source.strain }
+    if natives.reaches.any(home => home == route.end) { natives.strain == source.strain }
   }
 
   verdict_follows_the_files(case)
@@ -118,12 +118,15 @@ pub proof fn listed_natives_are_never_hybridized(
 
 // Whether the text has anything but spaces, tabs, carriage returns and line feeds.
 pub spec fn is_filled(text: Str) -> Bool {
-  any byte in text.bytes { byte != ' ' and byte != '\t' and byte != '\r' and byte != '\n' }
+  any byte in text.bytes {
+    byte != ' ' and byte != '\t' and byte != '\r' and byte != '\n'
+  }
 }
 
 pub spec fn has_no_blank(conditions: Conditions) -> Bool {
-  (if conditions.strains is some(strains) { every strain in strains { is_filled(strain) } })
-    and every disease in conditions.certificates { is_filled(disease) }
+  (if conditions.strains is some(strains) {
+    every strain in strains { is_filled(strain) }
+  }) and every disease in conditions.certificates { is_filled(disease) }
 }
 
 // No verdict rests on a blank strain or disease, however the river and the release were made.

@@ -1,6 +1,7 @@
 // A river system, built from the manager's survey of it.
 import json { Json }
 import ./conditions { Conditions, Population, Reach }
+import ./names { Name }
 import ./network { Barrier, Connection, Network, ReachId }
 
 // The river as the manager writes it, with reaches given by name. None of the lists has a default,
@@ -11,15 +12,15 @@ pub data Survey is Json {
   populations: List<SurveyedPopulation>,
 }
 
-pub data SurveyedReach { name: Text, conditions: Conditions = Conditions {} }
+pub data SurveyedReach { name: Name, conditions: Conditions = Conditions {} }
 
 // Water flows out of the reach `from`, and into the reach `to`.
-pub data SurveyedConnection { from: Text, to: Text, barrier: Barrier? = none }
+pub data SurveyedConnection { from: Name, to: Name, barrier: Barrier? = none }
 
 pub data SurveyedPopulation {
-  name: Text,
-  strain: Text,
-  reaches: List<Text>,
+  name: Name,
+  strain: Name,
+  reaches: List<Name>,
   conditions: Conditions = Conditions {},
 }
 

@@ -14,6 +14,8 @@ stet add "$library" hatchery/clearance
 cp "$library/examples/river.json" "$library/examples/plan.json" src/
 sed -n '/^```stet$/,/^```$/p' "$library/README.md" | grep -v '^```' > src/user.stet
 cat > src/user.tests <<'STET'
+import sim
+import tasks
 import time { Date }
 import hatchery/clearance as library
 
@@ -56,6 +58,32 @@ test "a release can be made, decided and reported without JSON" {
   expect library.Spread.new(river.network, release.site, :flood).reaches == [1, 0]
   expect library.describe_decision(river, release, decision).starts_with("CONDITIONAL: Raceway")
   expect library.describe_waters(river, 0).contains("Pool, from Top downstream past Weir")
+}
+
+// Each text is a strain or a disease: first the water's, then the natives', and then the lot's.
+fn verdict_from(texts: [Str; 5]) -> Verdict {
+  conditions = library.Conditions { strains: [texts[0]], certificates: [texts[1]] }
+  river = River.new(library.Survey {
+    reaches: [library.SurveyedReach { name: "Top", conditions }],
+    connections: [],
+    populations: [library.SurveyedPopulation { name: "N", strain: texts[2], reaches: ["Top"] }],
+  })
+
+  date = Date.parse("2027-04-15") else panic("it's a real date")
+  certificates = [library.Certificate { disease: texts[3], issued: date, expires: date }]
+  source = library.Source { name: "A", strain: texts[4], fertility: :fertile, certificates }
+  decide(river, library.Release { lot: Frozen.of(library.Lot.of(source)), site: 0, date }).verdict
+}
+
+test "without JSON, a blank strain or disease is a panic, and Name.of finds it first" {
+  var texts: [Str; 5] = ["bull", "IPN", "bull", "IPN", "bull"]
+  expect verdict_from(texts) == :allowed
+
+  blank = each("", " \t\r\n")
+  texts[each(0..5)] = blank
+  sim.allow_panics(1)
+  expect tasks.isolated(() => verdict_from(texts)) fails tasks.StopReport { reason: :panic, .. }
+  expect library.Name.of(blank) is none and library.Name.of(" bull") == " bull"
 }
 STET
 
