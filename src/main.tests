@@ -240,6 +240,14 @@ test "a null barrier is no barrier, and a strain is never trimmed" with scenario
   })
 }
 
+test "a plan with no releases is bad input" with scenarios {
+  with_tool(() => {
+    plan = rainbows.replace(`{"lot": "RB-1", "reach": "Pool", "date": "2027-04-15"}`, "")
+    expect run_on(open_creek, each(plan, `{"lots": [], "releases": []}`))
+      == rejection("plan: the plan has no releases")
+  })
+}
+
 test "waters lists what's in reach at each level" with scenarios {
   with_tool(() => {
     expect run_command("waters river Reservoir") == CommandResult {

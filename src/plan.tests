@@ -29,6 +29,10 @@ test "a mix has the sources of a mix that's listed after it" {
   expect release.lot.sources.map(source => source.name) == ["A", "B"]
 }
 
+test "a plan with no releases gives an empty schedule" {
+  expect resolve_with(`{"lot": "Outer", "reach": "Lake", "date": "2027-04-15"}`, "") == []
+}
+
 test "a slip in a name is refused" {
   expect resolve_with(`"name": "B"`, `"name": "A"`) fails PlanError.duplicate_lot("A")
   expect resolve_with(`"name": "Inner"`, `"name": "B"`) fails PlanError.duplicate_lot("B")
