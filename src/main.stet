@@ -30,6 +30,11 @@ fn main() -> u8 {
 }
 
 fn run(command: Command) -> Outcome {
+  // A check is done only if it had a release to decide, and allowed them all.
+  claim if succeeds and command is :check(_, _) and result is :done {
+    any check_releases(_, schedule) returned :done { schedule.size() > 0 }
+  }
+
   match command {
     :check(river_file, plan_file) => {
       river = read_river(river_file)
