@@ -11,8 +11,6 @@
   but its own. Sterile fish may reach it unless its own conditions say otherwise.
 - **Which reach decides an allowed release?** Here it's the nearest that has any conditions, looking
   at normal level first and then in flood. If there's none, it's the release site.
-- **Should a plan with no releases pass?** Here `check` prints nothing and exits with 0. The
-  alternative is to call it bad input.
 
 ## Rules that must always hold
 1. No release is allowed if its fish could get to a reach whose conditions they don't meet, at
@@ -29,6 +27,7 @@
    survey, and the release's own site, date and sources.
 9. The report lists every crossing that a conditional release has to screen.
 10. A null or a blank never drops a protection, and never satisfies one.
+11. `check` exits with 0 only if it decided at least one release, and allowed them all.
 
 ## Other rules
 - Names of reaches, lots, strains and diseases are compared exactly, including case and spaces.

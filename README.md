@@ -27,6 +27,7 @@ to. It's a library, with a small command that drives it.
       Screen first: from Mill Pool upstream past Mill Weir (flood only) to Spring Creek
 
 It exits with 0 if every release is allowed, 1 if any isn't, 2 for bad input and 3 if output was lost.
+A plan with no releases is bad input, though the library accepts it and gives an empty schedule.
 
 `waters` lists the reaches that fish can get to from one reach. Use it to review a survey, since no
 program can notice a connection that was left out.

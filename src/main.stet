@@ -75,7 +75,9 @@ fn read_river(file: cli.File) -> River {
 
 fn read_schedule(file: cli.File, river: River) -> Schedule {
   text = read_file(file)
-  (Plan.from_json(text).resolve(river)) catch e { fail bad_input("{file}: {e}") }
+  schedule = (Plan.from_json(text).resolve(river)) catch e { fail bad_input("{file}: {e}") }
+  if schedule.size() == 0 { fail bad_input("{file}: the plan has no releases") }
+  schedule
 }
 
 fn read_file(file: cli.File) -> List<u8> {

@@ -351,6 +351,6 @@ test "memory is in proportion to the plan, however its lots are mixed" (seed: u6
     names.push("mix {number}")
   }
 
-  releases = List.filled_by(rng.below(300), _ => into_pond(names[rng.below(names.size)]))
+  releases = List.filled_by(1 + rng.below(300), _ => into_pond(names[rng.below(names.size)]))
   expect_allowed_in_little_memory(Plan { lots, mixes, releases })
 }
