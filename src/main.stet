@@ -21,6 +21,9 @@ table Outcome | exit_code: u8 {
 data Failure { outcome: Outcome, message: Text }
 
 fn main() -> u8 {
+  // Console can't report that its output was lost, so all output has to go through `print`.
+  claim Console.print never called and Console.line never called
+
   command = cli.read<Command>("clearance") catch e { return cli.report(e) }
   outcome = run(command) catch e {
     return io.report(e.outcome.exit_code, "clearance: {system.unquoted_line(e.message)}")

@@ -270,7 +270,19 @@ test "waters lists what's in reach at each level" with scenarios {
 
 test "output that's lost ends the tool with 3" with scenarios {
   with_tool(() => {
-    process = start_command("check river plan")
+    process = start_command(
+      each(
+        "check river plan",
+        "waters river Reservoir",
+        "--help",
+        "-h",
+        "help",
+        "help check",
+        "check --help",
+        "waters -h",
+      )
+    )
+
     process.close_output()
     expect process.wait_for_exit(1m) == 3
   })
