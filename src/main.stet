@@ -24,12 +24,18 @@ fn main() -> u8 {
   // Console can't report that its output was lost, so all output has to go through `print`.
   claim Console.print never called and Console.line never called
 
-  command = cli.read<Command>("clearance") catch e { return cli.report(e) }
-  outcome = run(command) catch e {
-    return io.report(e.outcome.exit_code, "clearance: {system.unquoted_line(e.message)}")
+  command = cli.read<Command>("clearance", prints_help: false) catch e {
+    if e.reason is not :help { return cli.report(e) }
+    print(e.help.map(line => "{line}\n").join("")) catch failure { return report(failure) }
+    return Outcome.done.exit_code
   }
 
+  outcome = run(command) catch failure { return report(failure) }
   outcome.exit_code
+}
+
+fn report(failure: Failure) -> u8 {
+  io.report(failure.outcome.exit_code, "clearance: {system.unquoted_line(failure.message)}")
 }
 
 fn run(command: Command) -> Outcome {

@@ -268,6 +268,14 @@ test "waters lists what's in reach at each level" with scenarios {
   })
 }
 
+test "help is printed in full" with scenarios {
+  with_tool(() => {
+    expect run_command("check --help") == CommandResult {
+      stdout: "usage: clearance check RIVER PLAN\ndecide each release in a plan\n  -h, --help\n",
+    }
+  })
+}
+
 test "output that's lost ends the tool with 3" with scenarios {
   with_tool(() => {
     process = start_command(
