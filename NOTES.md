@@ -1,16 +1,7 @@
 # Notes
 
 ## Open questions about the spec
-- **What makes a release conditional?** The spec doesn't say. Here it's a release that satisfies
-  every reach that the fish can get to at normal level, but not one that they can get to in a flood.
-  The condition is to screen the flood crossings that the decision lists, and the release isn't
-  cleared until that's done. An owner who doesn't accept screens should read it as refused.
-- **Should a missing or lapsed certificate be only conditional?** Here it counts like any other
-  breach, so it refuses a release, which is the safer reading.
-- **What does a protected population demand?** Here it always keeps out fertile fish of any strain
-  but its own. Sterile fish may reach it unless its own conditions say otherwise.
-- **Which reach decides an allowed release?** Here it's the nearest that has any conditions, looking
-  at normal level first and then in flood. If there's none, it's the release site.
+None.
 
 ## Rules that must always hold
 1. No release is allowed if its fish could get to a reach whose conditions they don't meet, at
@@ -30,6 +21,13 @@
 11. `check` exits with 0 only if it decided at least one release, and allowed them all.
 
 ## Other rules
+- A release is conditional only where a flood alone leads to a reach that objects. It isn't cleared
+  until the flood crossings that the decision lists are screened.
+- A missing or lapsed certificate is a breach like any other.
+- A protected population always keeps out fertile fish of any strain but its own. Sterile fish may
+  reach it unless its own conditions say otherwise.
+- An allowed release is decided by the nearest reach that has any conditions, looking at normal level
+  first and then in flood. If there's none, it's decided by the release site.
 - Names of reaches, lots, strains and diseases are compared exactly, including case and spaces.
 - Two reaches can't share a name, a reach can't be connected to itself, and a population has to
   live in at least one reach.
