@@ -83,6 +83,15 @@ that comes from outside, call `Name.of(text)`, which returns none if it's blank.
 A reach's id is its position in the survey. So use a schedule, a release or a decision only with the
 river that it came from, since another river would read its ids as other reaches.
 
+## How long it takes
+Each release is searched by itself, so the time is mostly the number of releases times the reaches
+and connections that their fish can get to. Each release also pays a little for every other reach in
+the river, and more if its lot has many sources or mixes, or the reaches have many conditions.
+
+With 100,000 reaches and 200 releases, it took about 0.2 seconds where barriers kept each release to
+a few reaches. On branching rivers with no barriers, where every release gets to every reach, it took
+from 2 to 11 seconds, depending on the river's shape and how busy the machine was.
+
 ## How far you can trust it
 The proofs cover every call that returns. They start at the survey and the plan as they come out of
 the JSON reader, and none of them can tell whether the survey matches the real river.
@@ -124,7 +133,7 @@ What the lines say, and turning that success into exit code 0, are only tested.
 - Which message each slip gets.
 - That no name can add a line to what `waters` prints.
 - Reading the files, writing the output and the exit codes.
-- That it finishes without a panic. A river of 100,000 reaches with 200 releases takes about a second.
+- That it finishes without a panic.
 - That the command's memory is in proportion to the plan, however its lots are mixed.
 
 **Only tested,** against a slow model on over 2,000 random rivers and plans:
