@@ -28,6 +28,7 @@ to. It's a library, with a small command that drives it.
 
 It exits with 0 if every release is allowed, 1 if any isn't, 2 for bad input and 3 if output was lost.
 A plan with no releases is bad input, though the library accepts it and gives an empty schedule.
+`--help` decides nothing and exits with 0, or with 3 if the help was lost.
 
 `waters` lists the reaches that fish can get to from one reach. Use it to review a survey, since no
 program can notice a connection that was left out.
@@ -124,8 +125,9 @@ the survey and the plan.
   each screen is on a crossing that only a flood opens.
 
 **Proved, of a decision's report:** it has a line for each of the decision's screens, and no name can add a
-line to it. The check of a plan's releases counts as a success exactly when all of them are allowed.
-What the lines say, and turning that success into exit code 0, are only tested.
+line to it. The check of a plan's releases counts as a success exactly when all of them are allowed,
+and `check` never succeeds on a plan with none. What the lines say, and turning that success into exit
+code 0, are only tested.
 
 **Only tested,** by examples:
 - Reading JSON: the defaults, and refusing unknown fields and impossible dates.
@@ -135,6 +137,9 @@ What the lines say, and turning that success into exit code 0, are only tested.
 - Reading the files, writing the output and the exit codes.
 - That it finishes without a panic.
 - That the command's memory is in proportion to the plan, however its lots are mixed.
+
+**Only tested,** in every field of generated surveys and plans:
+- That a null or a blank is refused, with a message that names the field, and that other text is kept.
 
 **Only tested,** against a slow model on over 2,000 random rivers and plans:
 - That no mix is wrongly found to contain itself, in whatever order the mixes are listed.
@@ -147,3 +152,6 @@ parts, and that a schedule has the release that's asked for. A caller of the lib
 of these gets a panic, where the command reports bad input. It's also checked that a released lot
 has a source, since the function that finds a mix which contains itself has no claims. A fault there
 couldn't drop a source.
+
+Each `Name` is checked for being blank when it's made. Given that check, it's proved that no strain
+or disease in any river or release is blank, with or without JSON.
