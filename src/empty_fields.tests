@@ -1,5 +1,5 @@
-// Empties each value of a survey or a plan in turn, as an export from a spreadsheet might. The
-// files are generated from their types, so a field that's added later is tried too.
+// Empties each kind of value in a survey or a plan in turn, as an export from a spreadsheet might.
+// The files are generated from their types, so a field that's added later is tried too.
 import json { Tree }
 import ./plan { Plan }
 import ./river { River, Survey }
@@ -24,6 +24,15 @@ fn fields_inside(tree: Tree, outer: Field = Field {}) -> List<Field> {
   found
 }
 
+// The last field of each kind, such as a lot's strain. Trying them all is slow in a long file.
+fn one_of_each_kind(file: Tree) -> List<Field> {
+  Map.of(fields_inside(file), field => (field.kind(), field)).values()
+}
+
+fn Field.kind(self) -> List<Text> {
+  @path.map(step => if step.to_int() is none { step } else { "item" })
+}
+
 fn with_value(take file: Tree, field: Field, value: Tree) -> Text {
   expect file.put_at(field.path, value)
   file.json()
@@ -40,7 +49,7 @@ fn refused_field<E>(text: Str, read: fn(Str) fails E | json.Error) -> Text? {
 
 test "a null is refused anywhere in a survey, except for a barrier" (survey: Survey) {
   file = json.parse(json.encode(survey)).tree()
-  for field in fields_inside(file) {
+  for field in one_of_each_kind(file) {
     refused = refused_field(with_value(file, field, :null), text => _ = River.from_json(text))
     expect refused == if field.label.ends_with(".barrier") { none } else { field.label }
   }
@@ -48,14 +57,15 @@ test "a null is refused anywhere in a survey, except for a barrier" (survey: Sur
 
 test "a null is refused anywhere in a plan" (plan: Plan) {
   file = json.parse(json.encode(plan)).tree()
-  for field in fields_inside(file) {
+  for field in one_of_each_kind(file) {
     refused = refused_field(with_value(file, field, :null), text => _ = Plan.from_json(text))
     expect refused == field.label
   }
 }
 
 fn texts_inside(take file: Tree) -> List<Field> {
-  fields_inside(file).filter(field => file.edit_at(field.path, value => value is :text(_)) == true)
+  one_of_each_kind(file)
+    .filter(field => file.edit_at(field.path, value => value is :text(_)) == true)
 }
 
 // These hold a fixed word or a date. Every other text is a name, a strain or a disease.
