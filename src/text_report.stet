@@ -33,6 +33,9 @@ pub fn describe_decision(river: River, release: Release, decision: Decision) -> 
   for breach in decision.breaches { lines.push("  Not met: {describe_breach(breach)}") }
   for id in decision.other_objectors { lines.push("  Also objecting: {river.name_of(id)}") }
   for step in decision.screens { lines.push(screen_line(river, step)) }
+
+  prove every screen in decision.screens { lines.has(screen_line(river, screen)) }
+
   join_lines(lines)
 }
 
