@@ -17,8 +17,14 @@ None.
 8. Each decision is about what the manager wrote: every population, connection and barrier of the
    survey, and the release's own site, date and sources.
 9. The report lists every crossing that a conditional release has to screen.
-10. A null or a blank never drops a protection, and never satisfies one.
+10. A null or a blank never drops a protection, and never satisfies one. Text is blank if it has
+    nothing but spaces, no-break spaces, tabs, carriage returns and line feeds.
 11. `check` exits with 0 only if it decided at least one release, and allowed them all.
+    Asking for its help isn't a check, and exits with 0.
+12. In `sites`, a site's periods cover each day of the window exactly once.
+13. `sites` never disagrees with `check` about a day's verdict.
+14. Getting every certificate under "To clear" makes the release allowed, and leaving any one out
+    doesn't.
 
 ## Other rules
 - A release is conditional only where a flood alone leads to a reach that objects. It isn't cleared
@@ -40,3 +46,6 @@ None.
 - Lots and mixes can't share a name, and a mix can't be empty or contain itself.
 - Certificates are judged on the day of the release, however long the fish would take to travel.
 - Each release is decided by itself. Any error in the files stops the run before it decides any.
+- `sites` tells periods and "To clear" lines apart by the real names in them. Two names that differ
+  only in control characters are printed alike, but are still two names.
+- For a river with no reaches, `sites` prints only its last line, with "0 of 0", and exits with 1.
