@@ -39,7 +39,8 @@ field is an error, and so is a name of a reach or a lot that matches none. So is
 except that `"barrier": null` means no barrier.
 
 A blank name, strain or disease is an error too, even where no release uses it. Text is blank if it's
-empty, or has nothing but spaces, tabs, carriage returns and line feeds. Other text is never trimmed.
+empty, or has nothing but spaces, no-break spaces (U+00A0), tabs, carriage returns and line feeds.
+Other text is never trimmed.
 
 **The river**
 - `reaches`: each has a `name` and `conditions?`.

@@ -77,7 +77,7 @@ fn Field.is_free_text(self) -> Bool { not fixed_forms.any(name => @label.ends_wi
 fn expect_just_blanks_are_refused(text: Str, read_back: fn(Str) -> Text fails json.Error) {
   file = json.parse(text).tree()
   for field in texts_inside(file) {
-    for blank in ["", " ", "\t", "\r", "\n", " \r\n\t "] {
+    for blank in ["", " ", "\t", "\r", "\n", "\u{a0}", " \r\n\u{a0}\t "] {
       _ = read_back(with_value(file, field, :text(blank))) catch e {
         expect e.path == field.label
         if field.is_free_text() { expect "{e}".contains("blank") }
@@ -89,8 +89,10 @@ fn expect_just_blanks_are_refused(text: Str, read_back: fn(Str) -> Text fails js
 
     if not field.is_free_text() { continue }
 
-    // The first four are white space to `is_blank` or `trim`, but they aren't blank here.
-    for other in ["\u{b}", "\u{c}", "\u{a0}", "\u{200b}", "\u{0}", " x", "x\n"] {
+    // The first four look like white space, but they aren't blank here. The next two each share a
+    // byte with a no-break space.
+    others = ["\u{b}", "\u{c}", "\u{202f}", "\u{200b}", "à", "¡", "\u{0}", " x", "x\n", "\u{a0}x"]
+    for other in others {
       edited = with_value(file, field, :text(other))
       expect json.equals(read_back(edited), edited)
     }

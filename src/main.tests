@@ -190,6 +190,13 @@ test "a blank strain isn't native, and isn't permitted" with scenarios {
   })
 }
 
+test "a no-break space is blank, so two of them aren't one strain" with scenarios {
+  with_tool(() => {
+    expect run_on(creek_with_natives(`"strain": "\u00a0"`), rainbows.replace("rainbow", `\u00a0`))
+      == rejection(`river: "populations[0].strain": can't be blank`)
+  })
+}
+
 test "a blank disease is bad input, even in a lot that no release uses" with scenarios {
   with_tool(() => {
     spare = `[]}, {"name": "RB-2", "strain": "rainbow", "fertility": "sterile", "certificates": [`

@@ -116,10 +116,10 @@ pub proof fn listed_natives_are_never_hybridized(
   verdict_follows_the_files(case)
 }
 
-// Whether the text has anything but spaces, tabs, carriage returns and line feeds.
+// Whether the text has anything but spaces, no-break spaces, tabs, carriage returns and line feeds.
 pub spec fn is_filled(text: Str) -> Bool {
-  any byte in text.bytes {
-    byte != ' ' and byte != '\t' and byte != '\r' and byte != '\n'
+  any char in text.chars {
+    char != ' ' and char != '\u{a0}' and char != '\t' and char != '\r' and char != '\n'
   }
 }
 

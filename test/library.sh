@@ -79,7 +79,7 @@ test "without JSON, a blank strain or disease is a panic, and Name.of finds it f
   var texts: [Str; 5] = ["bull", "IPN", "bull", "IPN", "bull"]
   expect verdict_from(texts) == :allowed
 
-  blank = each("", " \t\r\n")
+  blank = each("", " \t\r\n", "\u{a0}")
   texts[each(0..5)] = blank
   sim.allow_panics(1)
   expect tasks.isolated(() => verdict_from(texts)) fails tasks.StopReport { reason: :panic, .. }
