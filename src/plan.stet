@@ -140,7 +140,14 @@ pub fn Schedule.release(self, index: Size) -> Release {
   Release { lot: Frozen.of(lot), site: @sites[index], date }
 }
 
-// A lot's sources, in the order that the plan lists them. It searches depth first.
+// The lot or the mix with this name, with its sources in the order of the plan's lots.
+pub fn Schedule.lot(self, name: Str) -> Lot fails PlanError {
+  if not @positions.has(name) { fail PlanError.unknown_lot(name) }
+  sources = Set.of(@sources_of(name))
+  Lot.mix(name, @plan.lots.filter(source => sources.has(source)).map(source => Lot.of(source)))
+}
+
+// A lot's sources, in the order that its mixes list them. It searches depth first.
 fn Schedule.sources_of(self, name: Str) -> List<Source> {
   proved require @positions.has(name)
   claim every source: Source { result.has(source) == @plan.has_in_lot(name, source) }

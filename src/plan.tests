@@ -15,9 +15,13 @@ const plan = `
   }
   `
 
-fn resolve(text: Str) -> List<Release> {
+fn schedule_of(text: Str) -> Schedule {
   survey = `{"reaches": [{"name": "Top"}, {"name": "Lake"}], "connections": [], "populations": []}`
-  schedule = Plan.from_json(text).resolve(River.from_json(survey))
+  Plan.from_json(text).resolve(River.from_json(survey))
+}
+
+fn resolve(text: Str) -> List<Release> {
+  schedule = schedule_of(text)
   List.filled_by(schedule.size(), index => schedule.release(index))
 }
 
@@ -27,6 +31,18 @@ test "a mix has the sources of a mix that's listed after it" {
   [release] = resolve(plan) else panic("the plan has one release")
   expect release.lot.name == "Outer" and release.site == 1 and release.date == day("2027-04-15")
   expect release.lot.sources.map(source => source.name) == ["A", "B"]
+}
+
+test "a lot that's asked for by name has its sources in the order of the plan's lots" {
+  schedule = schedule_of(plan.replace(`["A", "Inner"]`, `["Inner", "B", "A"]`))
+  expect schedule.lot("Outer").sources.map(source => source.name) == ["A", "B"]
+  expect schedule.lot("Inner").sources.map(source => source.name) == ["B"]
+  expect schedule.lot("A").sources.map(source => source.name) == ["A"]
+  expect schedule.lot("Inner").name == "Inner"
+  expect schedule.lot("C") fails PlanError.unknown_lot("C")
+
+  // A release keeps the order of the mix, which its "Not met" lines follow.
+  expect schedule.release(0).lot.sources.map(source => source.name) == ["B", "A"]
 }
 
 test "a plan with no releases gives an empty schedule" {
