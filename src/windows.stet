@@ -1,0 +1,36 @@
+// Runs of days, and where a lot's certificates divide them.
+import time { Date }
+import ./lots { Lot }
+
+// The days from `first` through `last`.
+pub data Window { first: Date, last: Date } where first <= last, "the last day is before the first"
+
+// Divides the window wherever one of the lot's certificates starts or stops counting. The parts are
+// earliest first, and a release gets the same answer on every day of one.
+pub fn Window.steady_parts(self, lot: Lot) -> List<Window> {
+  var parts = List<Window>(), first = @first
+  loop {
+    last = last_steady_day(lot, first, @last)
+    parts.push(Window { first, last })
+    if last == @last { return parts }
+    first = day_after(last)
+  }
+}
+
+// The last day, up to the limit, until which the lot has just the certificates that it has at
+// first.
+fn last_steady_day(lot: Lot, first: Date, limit: Date) -> Date {
+  var last = limit
+  for source in lot.sources {
+    for held in source.certificates {
+      if first < held.issued <= last { last = day_before(held.issued) }
+      if first <= held.expires < last { last = held.expires }
+    }
+  }
+
+  last
+}
+
+fn day_after(date: Date) -> Date { date.plus_days(1) else panic("a later day is known") }
+
+fn day_before(date: Date) -> Date { date.plus_days(-1) else panic("an earlier day is known") }
