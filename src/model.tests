@@ -7,11 +7,13 @@ import ./clearance { Decision, Verdict, decide }
 import ./conditions { Breach, Conditions, Fault }
 import ./lots { Certificate, Fertility, Source }
 import ./names { Name }
-import ./network { Barrier, Level, Passage, Step }
+import ./network { Barrier, Level, Passage, ReachId, Step }
 import ./plan { Mix, Plan, Proposal }
 import ./river { River, Survey, SurveyedConnection, SurveyedPopulation, SurveyedReach }
 import ./samples { day }
+import ./sites { Outlook, Period, Site, find_sites }
 import ./text_report { describe_decision, describe_waters }
+import ./windows { Window }
 
 // The fewest connections between the site and each reach that fish can get to.
 fn distances(survey: Survey, site: Str, level: Level) -> Map<Text, Int> {
@@ -325,6 +327,75 @@ test "decisions match the model, and each kind comes up often" {
 test "decisions match the model, from any seed" (seed: u64) {
   var rng = random.new(seed)
   _ = compare_on_random_river(edit rng)
+}
+
+fn model_outlook(survey: Survey, plan: Plan, proposal: Proposal) -> Outlook {
+  verdict = model_verdict(survey, plan, proposal)
+  if verdict == :allowed { return Outlook { verdict } }
+
+  (route, _) = deciding_route(survey, plan, proposal)
+  deciding_reach = survey.reaches.find_where(reach => reach.name == route.end())
+  Outlook { verdict, deciding_reach: deciding_reach.map(id => ReachId(id)) }
+}
+
+// Proposes each day in turn.
+fn model_periods(
+  survey: Survey,
+  plan: Plan,
+  lot: Name,
+  reach: Name,
+  window: Window,
+) -> List<Period> {
+  var periods = List<Period>()
+  for date in window.first.through(window.last) {
+    outlook = model_outlook(survey, plan, Proposal { lot, reach, date })
+    var first = date
+    if periods.last()?.outlook == outlook { first = periods.remove(periods.size - 1).days.first }
+    periods.push(Period { days: Window { first, last: date }, outlook })
+  }
+
+  periods
+}
+
+fn compare_sites_on_random_river(edit rng: Rng) -> List<Site> {
+  // Only certificates make one day differ from the next, so more reaches ask for them here.
+  var survey = random_survey(edit rng)
+  for edit reach in survey.reaches {
+    if rng.below(3) == 0 {
+      reach.conditions.certificates.append(some_of(edit rng, diseases))
+    }
+  }
+
+  plan = random_plan(edit rng)
+  name = plan.releases[0].lot
+  window = Window {
+    first: pick(edit rng, [day("2027-03-31"), dates[0], dates[1]]),
+    last: pick(edit rng, [dates[1], dates[2], day("2027-04-04")]),
+  }
+
+  river = River.new(survey)
+  lot = plan.resolve(river).lot(name)
+  sites = find_sites(river, lot, window)
+  expect sites == List.filled_by(survey.reaches.size, reach => Site {
+    reach,
+    periods: model_periods(survey, plan, name, survey.reaches[reach].name, window),
+  })
+
+  sites
+}
+
+test "sites match the model, and each kind of period comes up often" {
+  var rng = random.new(1), sites = List<Site>()
+  for _ in 0..1000 { sites.append(compare_sites_on_random_river(edit rng)) }
+
+  outlooks = sites.flat_map(site => site.periods.map(period => period.outlook))
+  expect Verdict.all.all(verdict => outlooks.count(each => each.verdict == verdict) >= 100)
+  expect sites.count(site => site.periods.size > 2) >= 100
+}
+
+test "sites match the model, from any seed" (seed: u64) {
+  var rng = random.new(seed)
+  _ = compare_sites_on_random_river(edit rng)
 }
 
 // There are few of each thing, so that they often overlap.

@@ -1,0 +1,62 @@
+// Where and when a lot may go: what `decide` would say of every site, on every day of a window.
+import time { Date }
+import ./clearance { Verdict }
+import ./lots { Lot }
+import ./nearest { nearest_goals }
+import ./network { ReachId }
+import ./river { River }
+import ./windows { Window }
+
+// What holds for one release.
+pub data Outlook {
+  verdict: Verdict,
+  // The nearest reach that objects: at normal level if the release is refused, and in a flood if
+  // it's conditional. An allowed release has none.
+  deciding_reach: ReachId? = none,
+}
+
+// A longest run of days on which a site has the same outlook.
+pub data Period { days: Window, outlook: Outlook }
+
+// A reach as a release site. Its periods divide the window, earliest first.
+pub data Site { reach: ReachId, periods: List<Period> }
+
+// Takes every reach as a release site, in the river's order.
+pub fn find_sites(river: River, lot: Lot, window: Window) -> List<Site> {
+  var sites = List.filled_by(river.reaches.size, reach => Site { reach, periods: [] })
+  for days in window.steady_parts(lot) {
+    for reach, outlook in outlooks_on(river, lot, days.first) {
+      extend(edit sites[reach].periods, Period { days, outlook })
+    }
+  }
+
+  sites
+}
+
+pub fn Site.is_ever_allowed(self) -> Bool {
+  @periods.any(period => period.outlook.verdict is :allowed)
+}
+
+// The outlook of every site on one day.
+fn outlooks_on(river: River, lot: Lot, date: Date) -> List<Outlook> {
+  objects = river.reaches.map(reach => not reach.breaches(lot, date).is_empty())
+  normal = nearest_goals(river.network, :normal, objects)
+  flood = nearest_goals(river.network, :flood, objects)
+  List.filled_by(river.reaches.size, site => {
+    if normal[site] is not none {
+      return Outlook { verdict: :refused, deciding_reach: normal[site] }
+    }
+
+    if flood[site] is none { return Outlook { verdict: :allowed } }
+    Outlook { verdict: :conditional, deciding_reach: flood[site] }
+  })
+}
+
+// Adds the days that follow a site's last period, as part of that period if nothing has changed.
+fn extend(edit periods: List<Period>, take next: Period) {
+  if edit periods.last() is some(last) and last.outlook == next.outlook {
+    last.days.last = next.days.last
+  } else {
+    periods.push(next)
+  }
+}
