@@ -93,21 +93,44 @@ pub fn Reach.has_conditions(self) -> Bool {
   @conditions != Conditions {} or not @populations.is_empty()
 }
 
+// Whether the reach objects to the source's strain or fertility, which no certificate can mend.
+pub fn Reach.bars(self, source: Source) -> Bool {
+  @conditions.bars(source) or @populations.any(population => {
+    population.conditions.bars(source) or population.could_interbreed(source)
+  })
+}
+
+// The diseases that the reach or any of its populations asks about. Some may be listed twice.
+pub fn Reach.required_diseases(self) -> List<Name> {
+  @conditions.certificates + @populations.flat_map(population => population.conditions.certificates)
+}
+
 fn Population.faults(self, source: Source, date: Date) -> List<Fault> {
   var faults = @conditions.faults(source, date)
-  if source.fertility is :fertile and source.strain != @strain { faults.push(:could_interbreed) }
+  if @could_interbreed(source) { faults.push(:could_interbreed) }
   faults
+}
+
+fn Population.could_interbreed(self, source: Source) -> Bool {
+  source.fertility is :fertile and source.strain != @strain
+}
+
+fn Conditions.bars(self, source: Source) -> Bool { @bars_strain(source) or @bars_fertility(source) }
+
+fn Conditions.bars_strain(self, source: Source) -> Bool {
+  @strains is some(permitted) and not permitted.has(source.strain)
+}
+
+fn Conditions.bars_fertility(self, source: Source) -> Bool {
+  @sterile_only and source.fertility is :fertile
 }
 
 fn Conditions.faults(self, source: Source, date: Date) -> List<Fault> {
   claim result.is_empty() == meets(source, self, date)
 
   var faults = List<Fault>()
-  if @strains is some(permitted) and not permitted.has(source.strain) {
-    faults.push(:strain_not_permitted)
-  }
-
-  if @sterile_only and source.fertility is :fertile { faults.push(:not_sterile) }
+  if @bars_strain(source) { faults.push(:strain_not_permitted) }
+  if @bars_fertility(source) { faults.push(:not_sterile) }
   for disease in @certificates {
     if not source.is_certified(disease, date) { faults.push(:not_certified(disease)) }
   }

@@ -7,6 +7,7 @@ import ./clearance { Decision, Verdict, decide }
 import ./conditions { Breach, Conditions, Fault }
 import ./lots { Certificate, Fertility, Source }
 import ./names { Name }
+import ./needs { Need }
 import ./network { Barrier, Level, Passage, ReachId, Step }
 import ./plan { Mix, Plan, Proposal }
 import ./river { River, Survey, SurveyedConnection, SurveyedPopulation, SurveyedReach }
@@ -329,13 +330,54 @@ test "decisions match the model, from any seed" (seed: u64) {
   _ = compare_on_random_river(edit rng)
 }
 
+fn model_needs(survey: Survey, plan: Plan, proposal: Proposal) -> List<Need> {
+  var needs = List<Need>()
+  for reach, _ in distances(survey, proposal.reach, :flood) {
+    for breach in breaches(survey, plan, proposal, reach) {
+      :not_certified(disease) = breach.fault else return []
+      needs.push_unique(Need { source: breach.source, disease })
+    }
+  }
+
+  plan.lots.flat_map(lot => {
+    needs.filter(need => need.source == lot.name).sorted_by(need => need.disease.bytes)
+  })
+}
+
+fn with_certificates(take plan: Plan, needs: [Need], date: Date) -> Plan {
+  for Need { source, disease } in needs {
+    edit lot = plan.lots.first_where(each => each.name == source) else panic("a need names a lot")
+    lot.certificates.push(Certificate { disease, issued: date, expires: date })
+  }
+
+  plan
+}
+
+fn expect_needs_are_enough_and_all_needed(
+  survey: Survey,
+  plan: Plan,
+  proposal: Proposal,
+  needs: [Need],
+) {
+  expect model_verdict(survey, with_certificates(plan, needs, proposal.date), proposal) == :allowed
+  for left_out in needs {
+    rest = needs.filter(need => need != left_out)
+    expect model_verdict(survey, with_certificates(plan, rest, proposal.date), proposal) != :allowed
+  }
+}
+
 fn model_outlook(survey: Survey, plan: Plan, proposal: Proposal) -> Outlook {
   verdict = model_verdict(survey, plan, proposal)
   if verdict == :allowed { return Outlook { verdict } }
 
   (route, _) = deciding_route(survey, plan, proposal)
   deciding_reach = survey.reaches.find_where(reach => reach.name == route.end())
-  Outlook { verdict, deciding_reach: deciding_reach.map(id => ReachId(id)) }
+  to_clear = model_needs(survey, plan, proposal)
+  if not to_clear.is_empty() {
+    expect_needs_are_enough_and_all_needed(survey, plan, proposal, to_clear)
+  }
+
+  Outlook { verdict, deciding_reach: deciding_reach.map(id => ReachId(id)), to_clear }
 }
 
 // Proposes each day in turn.
@@ -391,6 +433,9 @@ test "sites match the model, and each kind of period comes up often" {
   outlooks = sites.flat_map(site => site.periods.map(period => period.outlook))
   expect Verdict.all.all(verdict => outlooks.count(each => each.verdict == verdict) >= 100)
   expect sites.count(site => site.periods.size > 2) >= 100
+  expect outlooks.count(each => each.to_clear.size > 2) >= 100
+  expect outlooks.count(each => each.verdict == :conditional and each.to_clear != []) >= 100
+  expect outlooks.count(each => each.verdict != :allowed and each.to_clear == []) >= 100
 }
 
 test "sites match the model, from any seed" (seed: u64) {

@@ -1,0 +1,48 @@
+// Which more certificates would make a release allowed.
+import time { Date }
+import ./lots { Lot }
+import ./names { Name }
+import ./nearest { nearest_goals }
+import ./network { ReachId }
+import ./river { River }
+
+// A certificate that one source lacks.
+pub data Need { source: Text, disease: Text }
+
+// For each site, the diseases that are required anywhere that its fish could get to, even in a
+// flood, in the order of their bytes. A site has none if certificates alone couldn't clear the lot.
+pub fn diseases_to_certify(river: River, lot: Lot) -> List<List<Name>> {
+  bars_lot = river.reaches.map(reach => lot.sources.any(source => reach.bars(source)))
+  is_barred = nearest_goals(river.network, :flood, bars_lot).map(goal => goal is not none)
+
+  // Each disease is passed back from the reaches that require it, to those that lead there. That
+  // stops at a barred site, since whatever leads to one is barred too.
+  var pending = List<(ReachId, Name)>()
+  for id, reach in river.reaches {
+    for disease in reach.required_diseases() { pending.push((id, disease)) }
+  }
+
+  var diseases = List.filled(river.reaches.size, Set<Name>())
+  while pending.pop() is some((site, disease)) {
+    if is_barred[site] or not diseases[site].add(disease) { continue }
+    for exit in river.network.exits[site] {
+      if river.network.is_open(exit.reversed(), :flood) { pending.push((exit.to, disease)) }
+    }
+  }
+
+  diseases.map(each => each.keys().sorted())
+}
+
+// The certificates for these diseases that the lot lacks on that date, a source at a time.
+pub fn find_needs(lot: Lot, diseases: [Name], date: Date) -> List<Need> {
+  var needs = List<Need>()
+  for source in lot.sources {
+    for disease in diseases {
+      if not source.is_certified(disease, date) {
+        needs.push(Need { source: source.name, disease })
+      }
+    }
+  }
+
+  needs
+}
