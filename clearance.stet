@@ -7,11 +7,14 @@ import ./src/clearance as decisions
 import ./src/conditions
 import ./src/lots
 import ./src/names
+import ./src/needs
 import ./src/network
 import ./src/plan
 import ./src/river as rivers
+import ./src/sites as finder
 import ./src/spread
 import ./src/text_report
+import ./src/windows
 
 // A name, a strain or a disease, which is any text that isn't blank.
 pub type Name = names.Name
@@ -58,6 +61,13 @@ pub type Release = decisions.Release
 pub type Decision = decisions.Decision
 pub type Verdict = decisions.Verdict
 
+// Where and when a lot may go.
+pub type Window = windows.Window
+pub type Site = finder.Site
+pub type Period = finder.Period
+pub type Outlook = finder.Outlook
+pub type Need = needs.Need
+
 // Applies the conditions of every reach that the fish can get to, at normal level and in flood.
 pub fn decide(river: River, release: Release) -> Decision {
   require release.site < river.reaches.size
@@ -78,4 +88,17 @@ pub fn describe_waters(river: River, site: ReachId) -> Text {
   require site < river.reaches.size
 
   text_report.describe_waters(river, site)
+}
+
+// Takes every reach as a release site, in the river's order, and divides the window into periods.
+pub fn find_sites(river: River, lot: Lot, window: Window) -> List<Site> {
+  finder.find_sites(river, lot, window)
+}
+
+// How many of the sites are allowed on at least one day.
+pub fn count_ever_allowed(sites: [Site]) -> Int { finder.count_ever_allowed(sites) }
+
+// Words the sites that were found for a lot, for a person to read.
+pub fn describe_sites(river: River, lot: Lot, sites: [Site]) -> Text {
+  text_report.describe_sites(river, lot, sites)
 }

@@ -1,13 +1,19 @@
 // The command that drives the library. Only this module reads files or prints.
-import clearance { Plan, River, Schedule, decide, describe_decision, describe_waters }
+import clearance {
+  Plan, River, Schedule, Window, count_ever_allowed, decide, describe_decision, describe_sites,
+  describe_waters, find_sites,
+}
 import cli
 import io
 import system
+import time { Date }
 
 // Decides which hatchery fish may be released into which waters.
 type Command =
   | check(river: cli.File, plan: cli.File)  // decide each release in a plan
   | waters(river: cli.File, reach: Text)    // list the waters that fish can get to from a reach
+  // show where and when a lot may go
+  | sites(river: cli.File, plan: cli.File, lot: Text, first: Date, last: Date)
 
 Command is cli.Cli
 
@@ -47,13 +53,27 @@ fn run(command: Command) -> Outcome {
   match command {
     :check(river_file, plan_file) => {
       river = read_river(river_file)
-      check_releases(river, read_schedule(plan_file, river))
+      schedule = read_schedule(plan_file, river)
+      if schedule.size() == 0 { fail bad_input("{plan_file}: the plan has no releases") }
+      check_releases(river, schedule)
     }
     :waters(river_file, reach) => {
       river = read_river(river_file)
       site = river.find(reach) catch e { fail bad_input("{river_file}: {e}") }
       print(describe_waters(river, site))
       :done
+    }
+    :sites(river_file, plan_file, name, first, last) => {
+      if last < first {
+        fail bad_input("the last day, {last}, is before the first, {first}")
+      }
+
+      river = read_river(river_file)
+      schedule = read_schedule(plan_file, river)
+      lot = schedule.lot(name) catch e { fail bad_input("{plan_file}: {e}") }
+      sites = find_sites(river, lot, Window { first, last })
+      print(describe_sites(river, lot, sites))
+      if count_ever_allowed(sites) > 0 { :done } else { :not_cleared }
     }
   }
 }
@@ -84,9 +104,7 @@ fn read_river(file: cli.File) -> River {
 
 fn read_schedule(file: cli.File, river: River) -> Schedule {
   text = read_file(file)
-  schedule = (Plan.from_json(text).resolve(river)) catch e { fail bad_input("{file}: {e}") }
-  if schedule.size() == 0 { fail bad_input("{file}: the plan has no releases") }
-  schedule
+  (Plan.from_json(text).resolve(river)) catch e { fail bad_input("{file}: {e}") }
 }
 
 fn read_file(file: cli.File) -> List<u8> {

@@ -13,7 +13,7 @@ import ./plan { Mix, Plan, Proposal }
 import ./river { River, Survey, SurveyedConnection, SurveyedPopulation, SurveyedReach }
 import ./samples { day }
 import ./sites { Outlook, Period, Site, find_sites }
-import ./text_report { describe_decision, describe_waters }
+import ./text_report { describe_decision, describe_sites, describe_waters }
 import ./windows { Window }
 
 // The fewest connections between the site and each reach that fish can get to.
@@ -399,6 +399,29 @@ fn model_periods(
   periods
 }
 
+// What should be printed for sites that have matched the model.
+fn expected_sites(survey: Survey, lot: Str, sites: [Site]) -> Text {
+  var lines = List<Text>(), allowed = Set<Text>()
+  for at, reach in survey.reaches {
+    for Period { days, outlook } in sites[at].periods {
+      verdict = outlook.verdict.name.upper_ascii()
+      lines.push("{verdict}: {lot} into {reach.name} from {days.first} through {days.last}")
+      if outlook.verdict == :allowed { allowed.add(reach.name) }
+      level = if outlook.verdict == :conditional { "in a flood" } else { "at normal level" }
+      if outlook.deciding_reach is some(id) {
+        lines.push("  Deciding reach: {survey.reaches[id].name}, {level}")
+      }
+
+      lines.append(
+        outlook.to_clear.map(need => "  To clear: certify {need.source} for {need.disease}")
+      )
+    }
+  }
+
+  lines.push("Reaches allowed on at least one day: {allowed.size} of {survey.reaches.size}")
+  lines.join("\n") + "\n"
+}
+
 fn compare_sites_on_random_river(edit rng: Rng) -> List<Site> {
   // Only certificates make one day differ from the next, so more reaches ask for them here.
   var survey = random_survey(edit rng)
@@ -423,6 +446,7 @@ fn compare_sites_on_random_river(edit rng: Rng) -> List<Site> {
     periods: model_periods(survey, plan, name, survey.reaches[reach].name, window),
   })
 
+  expect describe_sites(river, lot, sites) == expected_sites(survey, name, sites)
   sites
 }
 

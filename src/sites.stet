@@ -39,8 +39,9 @@ pub fn find_sites(river: River, lot: Lot, window: Window) -> List<Site> {
   sites
 }
 
-pub fn Site.is_ever_allowed(self) -> Bool {
-  @periods.any(period => period.outlook.verdict is :allowed)
+// How many of the sites are allowed on at least one day.
+pub fn count_ever_allowed(sites: [Site]) -> Int {
+  sites.count(site => site.periods.any(period => period.outlook.verdict is :allowed))
 }
 
 // The outlook of every site on one day, given each site's diseases to certify.

@@ -2,8 +2,10 @@
 import printf
 import ./clearance { Decision, Release }
 import ./conditions { Breach }
+import ./lots { Lot }
 import ./network { Level, ReachId, Step }
 import ./river { River }
+import ./sites { Period, Site, count_ever_allowed }
 import ./spread { Spread }
 
 pub fn describe_decision(river: River, release: Release, decision: Decision) -> Text {
@@ -25,7 +27,7 @@ pub fn describe_decision(river: River, release: Release, decision: Decision) -> 
   site = river.name_of(release.site)
   var lines: List<Text> = [
     "{verdict}: {release.lot.name} into {site} on {release.date}",
-    "  Deciding reach: {river.name_of(decision.deciding_reach)}, {describe_level(decision.level)}",
+    deciding_line(river, decision.deciding_reach, decision.level),
     "  Path: {site}",
   ]
 
@@ -50,6 +52,39 @@ pub fn describe_waters(river: River, site: ReachId) -> Text {
   if not flood_only.is_empty() { lines.push("Only in a flood:") }
   for id in flood_only { lines.push("  {describe_arrival(river, flood, id)}") }
   join_lines(lines)
+}
+
+// Lists each site's periods, and then how many of the sites are ever allowed.
+pub fn describe_sites(river: River, lot: Lot, sites: [Site]) -> Text {
+  var text = ""
+  for site in sites {
+    for period in site.periods { text.add(describe_period(river, lot, site.reach, period)) }
+  }
+
+  text.add("Reaches allowed on at least one day: {count_ever_allowed(sites)} of {sites.size}\n")
+  text
+}
+
+fn describe_period(river: River, lot: Lot, site: ReachId, period: Period) -> Text {
+  Period { days, outlook } = period
+  verdict = outlook.verdict.name.upper_ascii()
+  var lines: List<Text> = [
+    "{verdict}: {lot.name} into {river.name_of(site)} from {days.first} through {days.last}",
+  ]
+
+  if outlook.deciding_reach is some(id) {
+    lines.push(deciding_line(river, id, if outlook.verdict is :refused { :normal } else { :flood }))
+  }
+
+  for need in outlook.to_clear {
+    lines.push("  To clear: certify {need.source} for {need.disease}")
+  }
+
+  join_lines(lines)
+}
+
+fn deciding_line(river: River, id: ReachId, level: Level) -> Text {
+  "  Deciding reach: {river.name_of(id)}, {describe_level(level)}"
 }
 
 // For example, "Spring Creek (Alder cutthroat), from Mill Pool upstream past Mill Weir".

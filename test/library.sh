@@ -33,6 +33,21 @@ test "a slip in either file can be told apart" {
     fails library.PlanError.unknown_lot("RB-9")
 }
 
+test "a lot's sites come as data and as text" {
+  river = River.from_json(river_json)
+  lot = Plan.from_json(plan_json).resolve(river).lot("RB-1")
+  date = Date.parse("2028-01-01") else panic("it's a real date")
+  days = library.Window { first: date, last: date }
+  sites = library.find_sites(river, lot, days)
+
+  reach = river.find("Reservoir")
+  to_clear = ["IPN", "whirling disease"].map(disease => library.Need { source: "RB-1", disease })
+  outlook = library.Outlook { verdict: :refused, deciding_reach: reach, to_clear }
+  expect sites[reach] == library.Site { reach, periods: [library.Period { days, outlook }] }
+  expect library.count_ever_allowed(sites) == 2
+  expect library.describe_sites(river, lot, sites).ends_with("at least one day: 2 of 7\n")
+}
+
 test "a release can be made, decided and reported without JSON" {
   weir = library.Barrier { name: "Weir", upstream: :flood_only }
   conditions = library.Conditions { certificates: ["IPN"] }

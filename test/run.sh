@@ -31,5 +31,9 @@ expect_text out usage
 
 to_full_disk() { "$@" > /dev/full; }
 
+expect_exit 3 to_full_disk "$PROGRAM" sites "$examples/river.json" "$examples/plan.json" \
+  RB-2 2027-04-01 2027-05-31
+expect_text err 'the output is incomplete'
+
 expect_exit 3 to_full_disk "$PROGRAM" --help
 expect_text err 'the output is incomplete'
