@@ -102,3 +102,8 @@ pub fn count_ever_allowed(sites: [Site]) -> Int { finder.count_ever_allowed(site
 pub fn describe_sites(river: River, lot: Lot, sites: [Site]) -> Text {
   text_report.describe_sites(river, lot, sites)
 }
+
+// Passes the same text to `add` in pieces, so that it's never all in memory.
+pub fn write_sites<E>(river: River, lot: Lot, sites: [Site], add: fn(Str) fails E) fails E {
+  text_report.write_sites(river, lot, sites, add)
+}

@@ -1,7 +1,7 @@
 // The command that drives the library. Only this module reads files or prints.
 import clearance {
-  Plan, River, Schedule, Window, count_ever_allowed, decide, describe_decision, describe_sites,
-  describe_waters, find_sites,
+  Plan, River, Schedule, Window, count_ever_allowed, decide, describe_decision, describe_waters,
+  find_sites, write_sites,
 }
 import cli
 import io
@@ -72,7 +72,7 @@ fn run(command: Command) -> Outcome {
       schedule = read_schedule(plan_file, river)
       lot = schedule.lot(name) catch e { fail bad_input("{plan_file}: {e}") }
       sites = find_sites(river, lot, Window { first, last })
-      print(describe_sites(river, lot, sites))
+      write_sites(river, lot, sites, text => print(text))
       if count_ever_allowed(sites) > 0 { :done } else { :not_cleared }
     }
   }

@@ -1,5 +1,5 @@
 // These tests run the real main on a simulated machine.
-import clearance { Mix, Proposal, Source }
+import clearance { Mix, Proposal, Source, describe_sites }
 import json
 import random
 import tasks

@@ -368,7 +368,9 @@ fn expect_needs_are_enough_and_all_needed(
 
 fn model_outlook(survey: Survey, plan: Plan, proposal: Proposal) -> Outlook {
   verdict = model_verdict(survey, plan, proposal)
-  if verdict == :allowed { return Outlook { verdict } }
+  if verdict == :allowed {
+    return Outlook { verdict, deciding_reach: none, to_clear: Frozen.of([]) }
+  }
 
   (route, _) = deciding_route(survey, plan, proposal)
   deciding_reach = survey.reaches.find_where(reach => reach.name == route.end())
@@ -377,7 +379,11 @@ fn model_outlook(survey: Survey, plan: Plan, proposal: Proposal) -> Outlook {
     expect_needs_are_enough_and_all_needed(survey, plan, proposal, to_clear)
   }
 
-  Outlook { verdict, deciding_reach: deciding_reach.map(id => ReachId(id)), to_clear }
+  Outlook {
+    verdict,
+    deciding_reach: deciding_reach.map(id => ReachId(id)),
+    to_clear: Frozen.of(to_clear),
+  }
 }
 
 // Proposes each day in turn.
@@ -458,8 +464,8 @@ test "sites match the model, and each kind of period comes up often" {
   expect Verdict.all.all(verdict => outlooks.count(each => each.verdict == verdict) >= 100)
   expect sites.count(site => site.periods.size > 2) >= 100
   expect outlooks.count(each => each.to_clear.size > 2) >= 100
-  expect outlooks.count(each => each.verdict == :conditional and each.to_clear != []) >= 100
-  expect outlooks.count(each => each.verdict != :allowed and each.to_clear == []) >= 100
+  expect outlooks.count(each => each.verdict == :conditional and each.to_clear.size > 0) >= 100
+  expect outlooks.count(each => each.verdict != :allowed and each.to_clear.size == 0) >= 100
 }
 
 test "sites match the model, from any seed" (seed: u64) {

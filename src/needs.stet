@@ -33,8 +33,19 @@ pub fn diseases_to_certify(river: River, lot: Lot) -> List<List<Name>> {
   diseases.map(each => each.keys().sorted())
 }
 
+// What the lot lacks on that date for each site's diseases. Most sites have the same diseases as
+// many others, and those share one list.
+pub fn needs_by_site(lot: Lot, diseases: [List<Name>], date: Date) -> List<Frozen<List<Need>>> {
+  var known = Map<List<Name>, Frozen<List<Need>>>(), needs = List<Frozen<List<Need>>>()
+  for each in diseases {
+    needs.push(known.get_or_insert_by(each, () => Frozen.of(find_needs(lot, each, date))))
+  }
+
+  needs
+}
+
 // The certificates for these diseases that the lot lacks on that date, a source at a time.
-pub fn find_needs(lot: Lot, diseases: [Name], date: Date) -> List<Need> {
+fn find_needs(lot: Lot, diseases: [Name], date: Date) -> List<Need> {
   var needs = List<Need>()
   for source in lot.sources {
     for disease in diseases {

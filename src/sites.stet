@@ -4,7 +4,7 @@ import ./clearance { Verdict }
 import ./lots { Lot }
 import ./names { Name }
 import ./nearest { nearest_goals }
-import ./needs { Need, diseases_to_certify, find_needs }
+import ./needs { Need, diseases_to_certify, needs_by_site }
 import ./network { ReachId }
 import ./river { River }
 import ./windows { Window }
@@ -14,10 +14,10 @@ pub data Outlook {
   verdict: Verdict,
   // The nearest reach that objects: at normal level if the release is refused, and in a flood if
   // it's conditional. An allowed release has none.
-  deciding_reach: ReachId? = none,
+  deciding_reach: ReachId?,
   // The certificates that would make it allowed, in the order of the lot's sources and then of the
   // diseases' bytes. There are none if it's allowed already, or if certificates alone wouldn't do.
-  to_clear: List<Need> = [],
+  to_clear: Frozen<List<Need>>,
 }
 
 // A longest run of days on which a site has the same outlook.
@@ -49,10 +49,11 @@ fn outlooks_on(river: River, lot: Lot, diseases: [List<Name>], date: Date) -> Li
   objects = river.reaches.map(reach => not reach.breaches(lot, date).is_empty())
   normal = nearest_goals(river.network, :normal, objects)
   flood = nearest_goals(river.network, :flood, objects)
+  needs = needs_by_site(lot, diseases, date)
   List.filled_by(river.reaches.size, site => Outlook {
     verdict: verdict_given(normal[site] is not none, flood[site] is not none),
     deciding_reach: normal[site] else flood[site],
-    to_clear: find_needs(lot, diseases[site], date),
+    to_clear: needs[site],
   })
 }
 

@@ -57,12 +57,17 @@ pub fn describe_waters(river: River, site: ReachId) -> Text {
 // Lists each site's periods, and then how many of the sites are ever allowed.
 pub fn describe_sites(river: River, lot: Lot, sites: [Site]) -> Text {
   var text = ""
+  write_sites(river, lot, sites, piece => text.add(piece))
+  text
+}
+
+// Passes the same text to `add`, a site at a time, since it can be far larger than the sites are.
+pub fn write_sites<E>(river: River, lot: Lot, sites: [Site], add: fn(Str) fails E) {
   for site in sites {
-    for period in site.periods { text.add(describe_period(river, lot, site.reach, period)) }
+    add(site.periods.map(period => describe_period(river, lot, site.reach, period)).join(""))
   }
 
-  text.add("Reaches allowed on at least one day: {count_ever_allowed(sites)} of {sites.size}\n")
-  text
+  add("Reaches allowed on at least one day: {count_ever_allowed(sites)} of {sites.size}\n")
 }
 
 fn describe_period(river: River, lot: Lot, site: ReachId, period: Period) -> Text {

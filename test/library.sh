@@ -41,11 +41,14 @@ test "a lot's sites come as data and as text" {
   sites = library.find_sites(river, lot, days)
 
   reach = river.find("Reservoir")
-  to_clear = ["IPN", "whirling disease"].map(disease => library.Need { source: "RB-1", disease })
-  outlook = library.Outlook { verdict: :refused, deciding_reach: reach, to_clear }
+  needs = ["IPN", "whirling disease"].map(disease => library.Need { source: "RB-1", disease })
+  outlook = library.Outlook { verdict: :refused, deciding_reach: reach, to_clear: Frozen.of(needs) }
   expect sites[reach] == library.Site { reach, periods: [library.Period { days, outlook }] }
   expect library.count_ever_allowed(sites) == 2
-  expect library.describe_sites(river, lot, sites).ends_with("at least one day: 2 of 7\n")
+
+  var text = ""
+  library.write_sites(river, lot, sites, piece => text.add(piece))
+  expect text == library.describe_sites(river, lot, sites) and text.ends_with("day: 2 of 7\n")
 }
 
 test "a release can be made, decided and reported without JSON" {
