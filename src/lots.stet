@@ -40,5 +40,7 @@ pub fn Lot.mix(name: Str, parts: [Lot]) -> Lot {
 }
 
 pub fn Source.is_certified(self, disease: Str, date: Date) -> Bool {
-  @certificates.any(each => each.disease == disease and each.issued <= date <= each.expires)
+  @certificates.any(each => each.disease == disease and each.counts_on(date))
 }
+
+pub fn Certificate.counts_on(self, date: Date) -> Bool { @issued <= date <= @expires }

@@ -5,13 +5,18 @@ import ./lots { Lot }
 // The days from `first` through `last`.
 pub data Window { first: Date, last: Date } where first <= last, "the last day is before the first"
 
-// Divides the window wherever one of the lot's certificates starts or stops counting. The parts are
+// Divides the window wherever a source starts or stops being certified for a disease. The parts are
 // earliest first, and a release gets the same answer on every day of one.
 pub fn Window.steady_parts(self, lot: Lot) -> List<Window> {
   var parts = List<Window>(), first = @first
   loop {
     last = last_steady_day(lot, first, @last)
-    parts.push(Window { first, last })
+    if edit parts.last() is some(part) and is_certified_alike(lot, part.last, first) {
+      part.last = last
+    } else {
+      parts.push(Window { first, last })
+    }
+
     if last == @last { return parts }
     first = day_after(last)
   }
@@ -29,6 +34,14 @@ fn last_steady_day(lot: Lot, first: Date, limit: Date) -> Date {
   }
 
   last
+}
+
+// Whether each source is certified for the same diseases on both days, as it is across a renewal.
+fn is_certified_alike(lot: Lot, one: Date, other: Date) -> Bool {
+  lot.sources.all(source => source.certificates.all(held => {
+    held.counts_on(one) == held.counts_on(other)
+      or source.is_certified(held.disease, one) == source.is_certified(held.disease, other)
+  }))
 }
 
 fn day_after(date: Date) -> Date { date.plus_days(1) else panic("a later day is known") }

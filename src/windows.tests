@@ -24,6 +24,15 @@ test "a certificate that covers all of the window, or none of it, doesn't divide
   expect april.steady_parts(lot_certified(issued, expires)) == [april]
 }
 
+test "a renewal doesn't divide a window, but another disease's certificate does" {
+  source = certified(fish("rainbow", :sterile), "IPN", "2027-01-01", "2027-04-10")
+  april = window("2027-04-01", "2027-04-30")
+  renewed = certified(source, "IPN", each("2027-04-05", "2027-04-11"), "2027-12-31")
+  expect april.steady_parts(Lot.of(renewed)) == [april]
+  expect april.steady_parts(Lot.of(certified(source, "VHS", "2027-04-11", "2027-12-31")))
+    == [window("2027-04-01", "2027-04-10"), window("2027-04-11", "2027-04-30")]
+}
+
 test "a window can start and end where the calendar does" {
   always = window("0000-01-01", "9999-12-31")
   expect always.steady_parts(lot_certified("0000-01-01", "9999-12-31")) == [always]

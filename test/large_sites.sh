@@ -47,3 +47,7 @@ six='"\"certificates\": [\"d0\", \"d1\", \"d2\", \"d3\", \"d4\", \"d5\"]"'
 write_river "(i ? \"\" : $six)" '"\"to\": \"r" (i - 1) "\""'
 write_plan 6 '"d" i' 'sprintf("2027-%02d-15", i + 1)' 'sprintf("2027-%02d-15", i + 7)'
 expect_sites 2027-01-01 2027-12-31 100000 1200000 4200000 100000
+
+# The same six are each renewed 1,000 times, in the longest window that there is.
+write_plan 6000 '"d" i % 6' '(2000 + int(i / 6)) "-01-01"' '(2000 + int(i / 6)) "-12-31"'
+expect_sites 0000-01-01 9999-12-31 100000 200000 1200000 100000
