@@ -3,7 +3,7 @@ import time { Date }
 import ./lots { Lot }
 import ./names { Name }
 import ./nearest { nearest_goals }
-import ./network { ReachId }
+import ./network { Network, ReachId }
 import ./river { River }
 
 // A certificate that one source lacks.
@@ -22,15 +22,24 @@ pub fn diseases_to_certify(river: River, lot: Lot) -> List<List<Name>> {
     for disease in reach.required_diseases() { pending.push((id, disease)) }
   }
 
+  inlets = flood_inlets(river.network, is_barred)
   var diseases = List.filled(river.reaches.size, Set<Name>())
   while pending.pop() is some((site, disease)) {
     if is_barred[site] or not diseases[site].add(disease) { continue }
-    for exit in river.network.exits[site] {
-      if river.network.is_open(exit.reversed(), :flood) { pending.push((exit.to, disease)) }
-    }
+    for neighbor in inlets[site] { pending.push((neighbor, disease)) }
   }
 
   diseases.map(each => each.keys().sorted())
+}
+
+// For each reach, the neighbors that fish can come from in a flood, apart from those that are
+// barred. These are found once, so that the other connections aren't tried again for each disease.
+fn flood_inlets(network: Network, is_barred: [Bool]) -> List<List<ReachId>> {
+  network.exits.map(exits => {
+    exits
+      .filter(exit => network.is_open(exit.reversed(), :flood) and not is_barred[exit.to])
+      .map(exit => exit.to)
+  })
 }
 
 // What the lot lacks on that date for each site's diseases. Most sites have the same diseases as

@@ -51,3 +51,10 @@ expect_sites 2027-01-01 2027-12-31 100000 1200000 4200000 100000
 # The same six are each renewed 1,000 times, in the longest window that there is.
 write_plan 6000 '"d" i % 6' '(2000 + int(i / 6)) "-01-01"' '(2000 + int(i / 6)) "-12-31"'
 expect_sites 0000-01-01 9999-12-31 100000 200000 1200000 100000
+
+# Each reach asks about a disease of its own. Fish can get from r0 to all of the others, but not back.
+own='"\"certificates\": [\"e" i "\"]"'
+falls='\"barrier\": {\"name\": \"Falls\", \"upstream\": \"passable\", \"downstream\": \"blocked\"}'
+write_river "$own" "\"\\\"to\\\": \\\"r0\\\", $falls\""
+write_plan 0 0 0 0
+expect_sites 2027-01-01 2027-12-31 0 100000 199999 0
