@@ -39,7 +39,15 @@ pub fn Lot.mix(name: Str, parts: [Lot]) -> Lot {
   Lot { name, sources }
 }
 
+pub spec fn Source.holds(self, disease: Str, date: Date) -> Bool {
+  any held in @certificates {
+    held.disease == disease and held.issued <= date and date <= held.expires
+  }
+}
+
 pub fn Source.is_certified(self, disease: Str, date: Date) -> Bool {
+  claim result == @holds(disease, date)
+
   @certificates.any(each => each.disease == disease and each.counts_on(date))
 }
 
