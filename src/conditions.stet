@@ -62,6 +62,23 @@ pub spec fn asks_anything(reach: Reach) -> Bool {
     or reach.conditions.certificates.size > 0
 }
 
+pub spec fn is_barred_from(source: Source, reach: Reach) -> Bool {
+  is_barred_by(source, reach.conditions) or any population in reach.populations {
+    is_barred_by(source, population.conditions)
+      or (source.fertility is :fertile and source.strain != population.strain)
+  }
+}
+
+pub spec fn is_barred_by(source: Source, conditions: Conditions) -> Bool {
+  (conditions.strains is some(permitted) and not permitted.has(source.strain))
+    or (conditions.sterile_only and source.fertility is not :sterile)
+}
+
+pub spec fn is_required_in(disease: Name, reach: Reach) -> Bool {
+  reach.conditions.certificates.has(disease)
+    or any population in reach.populations { population.conditions.certificates.has(disease) }
+}
+
 // Everything that keeps the lot out of this reach, if it's released on that date.
 pub fn Reach.breaches(self, lot: Lot, date: Date) -> List<Breach> {
   claim result.is_empty() == qualifies(lot, self, date)
@@ -95,6 +112,8 @@ pub fn Reach.has_conditions(self) -> Bool {
 
 // Whether the reach objects to the source's strain or fertility, which no certificate can mend.
 pub fn Reach.bars(self, source: Source) -> Bool {
+  claim result == is_barred_from(source, self)
+
   @conditions.bars(source) or @populations.any(population => {
     population.conditions.bars(source) or population.could_interbreed(source)
   })
@@ -102,6 +121,8 @@ pub fn Reach.bars(self, source: Source) -> Bool {
 
 // The diseases that the reach or any of its populations asks about. Some may be listed twice.
 pub fn Reach.required_diseases(self) -> List<Name> {
+  claim every disease: Name { result.has(disease) == is_required_in(disease, self) }
+
   @conditions.certificates + @populations.flat_map(population => population.conditions.certificates)
 }
 
@@ -143,4 +164,12 @@ pub proof fn mix_qualifies_as_its_parts_do(name: Str, parts: [Lot], reach: Reach
   require not parts.is_empty()
   claim qualifies(Lot.mix(name, parts), reach, date)
     == every part in parts { qualifies(part, reach, date) }
+}
+
+// A reach can only object to a source's strain, its fertility or a certificate that it lacks.
+pub proof fn welcome_takes_just_certificates(source: Source, reach: Reach, date: Date) {
+  claim is_welcome(source, reach, date)
+    == (not is_barred_from(source, reach) and every disease: Name {
+      if is_required_in(disease, reach) { source.holds(disease, date) }
+    })
 }

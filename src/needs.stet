@@ -1,40 +1,157 @@
 // Which more certificates would make a release allowed.
 import time { Date }
+import ./conditions { is_barred_from, is_required_in }
 import ./lots { Lot }
 import ./names { Name }
 import ./nearest { nearest_goals }
-import ./network { Network, ReachId }
+import ./network { Network, ReachId, Step }
+import ./paths { can_get_to, can_stay, can_step_first, marks_spread_back }
 import ./river { River }
 
 // A certificate that one source lacks.
-pub data Need { source: Text, disease: Text }
+pub data Need { source: Name, disease: Name }
+
+// Whether a reach that the fish could get to, even in a flood, objects to a strain or a fertility.
+pub spec fn is_barred_at(river: River, lot: Lot, site: ReachId) -> Bool {
+  any id, reach in river.reaches {
+    can_get_to(river.network, :flood, site, id)
+      and any source in lot.sources { is_barred_from(source, reach) }
+  }
+}
+
+// Whether a reach that the fish could get to, even in a flood, asks about the disease.
+pub spec fn is_required_at(river: River, site: ReachId, disease: Name) -> Bool {
+  any id, reach in river.reaches {
+    can_get_to(river.network, :flood, site, id) and is_required_in(disease, reach)
+  }
+}
+
+pub spec fn is_to_certify(river: River, lot: Lot, site: ReachId, disease: Name) -> Bool {
+  not is_barred_at(river, lot, site) and is_required_at(river, site, disease)
+}
+
+pub spec fn is_lacking(lot: Lot, need: Need, date: Date) -> Bool {
+  any source in lot.sources {
+    source.name == need.source and not source.holds(need.disease, date)
+  }
+}
+
+// Whether these are just the certificates for those diseases that the lot lacks on that date.
+pub spec fn are_needs(needs: [Need], lot: Lot, diseases: [Name], date: Date) -> Bool {
+  every need: Need {
+    needs.has(need) == (diseases.has(need.disease) and is_lacking(lot, need, date))
+  }
+}
 
 // For each site, the diseases that are required anywhere that its fish could get to, even in a
 // flood, in the order of their bytes. A site has none if certificates alone couldn't clear the lot.
 pub fn diseases_to_certify(river: River, lot: Lot) -> List<List<Name>> {
-  bars_lot = river.reaches.map(reach => lot.sources.any(source => reach.bars(source)))
-  is_barred = nearest_goals(river.network, :flood, bars_lot).map(goal => goal is not none)
+  claim result.size == river.reaches.size
+  claim every site, diseases in result {
+    every disease: Name {
+      diseases.has(disease) == is_to_certify(river, lot, site, disease)
+    }
+  }
+
+  is_barred = find_barred(river, lot)
+  inlets = flood_inlets(river.network, is_barred)
 
   // Each disease is passed back from the reaches that require it, to those that lead there. That
   // stops at a barred site, since whatever leads to one is barred too.
-  var pending = List<(ReachId, Name)>()
-  for id, reach in river.reaches {
-    for disease in reach.required_diseases() { pending.push((id, disease)) }
+  var pending = requirements(river), diseases = List.filled(river.reaches.size, Set<Name>())
+  while pending.pop() is some((site, disease)) {
+    invariant diseases.size == river.reaches.size
+    invariant every (id, each) in pending { id < diseases.size and is_required_at(river, id, each) }
+    invariant every id, found in diseases {
+      every each in found { not is_barred[id] and is_required_at(river, id, each) }
+    }
+
+    invariant every id, reach in river.reaches {
+      every each: Name {
+        if is_required_in(each, reach) and not is_barred[id] {
+          diseases[id].has(each) or pending.has((id, each))
+        }
+      }
+    }
+
+    invariant every id, found in diseases {
+      every each in found {
+        every inlet in inlets[id] { diseases[inlet].has(each) or pending.has((inlet, each)) }
+      }
+    }
+
+    if is_barred[site] or not diseases[site].add(disease) { continue }
+    proof inlets_require_as_much(river, site, disease)
+    pending.append(inlets[site].map(neighbor => (neighbor, disease)))
   }
 
-  inlets = flood_inlets(river.network, is_barred)
-  var diseases = List.filled(river.reaches.size, Set<Name>())
-  while pending.pop() is some((site, disease)) {
-    if is_barred[site] or not diseases[site].add(disease) { continue }
-    for neighbor in inlets[site] { pending.push((neighbor, disease)) }
+  prove every disease: Name {
+    every site in 0..diseases.size {
+      if is_to_certify(river, lot, site, disease) { diseases[site].has(disease) }
+    }
+  } by {
+    no_site_is_missed(river, lot, diseases.map(found => found.has(disease)), disease)
   }
 
   diseases.map(each => each.keys().sorted())
 }
 
+fn find_barred(river: River, lot: Lot) -> List<Bool> {
+  claim result.size == river.reaches.size
+  claim every site, is_barred in result { is_barred == is_barred_at(river, lot, site) }
+
+  bars_lot = river.reaches.map(reach => lot.sources.any(source => reach.bars(source)))
+  nearest_goals(river.network, :flood, bars_lot).map(goal => goal is not none)
+}
+
+// Each reach, paired with each disease that it asks about.
+fn requirements(river: River) -> List<(ReachId, Name)> {
+  claim every (id, disease) in result {
+    id < river.reaches.size and is_required_at(river, id, disease)
+  }
+
+  claim every id, reach in river.reaches {
+    every disease: Name {
+      if is_required_in(disease, reach) { result.has((id, disease)) }
+    }
+  }
+
+  var pairs = List<(ReachId, Name)>()
+  for id, reach in river.reaches {
+    proof can_stay(river.network, :flood, id)
+    for disease in reach.required_diseases() { pairs.push((id, disease)) }
+  }
+
+  pairs
+}
+
 // For each reach, the neighbors that fish can come from in a flood, apart from those that are
 // barred. These are found once, so that the other connections aren't tried again for each disease.
 fn flood_inlets(network: Network, is_barred: [Bool]) -> List<List<ReachId>> {
+  proved require is_barred.size == network.exits.size
+  claim result.size == network.exits.size
+  claim every reach, inlets in result {
+    every inlet in inlets {
+      inlet < result.size and any exit in network.exits[reach] {
+        exit.to == inlet and network.can_swim(exit.reversed(), :flood)
+      }
+    }
+  }
+
+  claim every inlets in result {
+    every inlet in inlets { not is_barred[inlet] }
+  }
+
+  claim every step: Step {
+    if network.can_swim(step, :flood) and not is_barred[step.from] {
+      result[step.to].has(step.from)
+    }
+  }
+
+  prove every step: Step {
+    if network.can_swim(step, :flood) { network.exits[step.to].has(step.reversed()) }
+  }
+
   network.exits.map(exits => {
     exits
       .filter(exit => network.is_open(exit.reversed(), :flood) and not is_barred[exit.to])
@@ -45,8 +162,13 @@ fn flood_inlets(network: Network, is_barred: [Bool]) -> List<List<ReachId>> {
 // What the lot lacks on that date for each site's diseases. Most sites have the same diseases as
 // many others, and those share one list.
 pub fn needs_by_site(lot: Lot, diseases: [List<Name>], date: Date) -> List<Frozen<List<Need>>> {
+  claim result.size == diseases.size
+  claim every site, needs in result { are_needs(needs, lot, diseases[site], date) }
+
   var known = Map<List<Name>, Frozen<List<Need>>>(), needs = List<Frozen<List<Need>>>()
   for each in diseases {
+    invariant every listed, found in known { are_needs(found, lot, listed, date) }
+
     needs.push(known.get_or_insert_by(each, () => Frozen.of(find_needs(lot, each, date))))
   }
 
@@ -55,14 +177,76 @@ pub fn needs_by_site(lot: Lot, diseases: [List<Name>], date: Date) -> List<Froze
 
 // The certificates for these diseases that the lot lacks on that date, a source at a time.
 fn find_needs(lot: Lot, diseases: [Name], date: Date) -> List<Need> {
+  claim are_needs(result, lot, diseases, date)
+
   var needs = List<Need>()
   for source in lot.sources {
     for disease in diseases {
+      invariant every need in needs { diseases.has(need.disease) and is_lacking(lot, need, date) }
+
       if not source.is_certified(disease, date) {
         needs.push(Need { source: source.name, disease })
       }
     }
   }
 
+  prove every source in lot.sources {
+    every disease in diseases {
+      source.holds(disease, date) or needs.has(Need { source: source.name, disease })
+    }
+  }
+
   needs
+}
+
+// Fish that can swim into a site can get to all that those released there can.
+proof fn inlets_require_as_much(river: River, site: ReachId, disease: Name) {
+  require is_required_at(river, site, disease)
+  claim every step: Step {
+    if step.to == site and river.network.can_swim(step, :flood) {
+      is_required_at(river, step.from, disease)
+    }
+  }
+
+  prove every step: Step {
+    every end in 0..river.reaches.size {
+      if river.network.can_swim(step, :flood) and can_get_to(river.network, :flood, step.to, end) {
+        can_get_to(river.network, :flood, step.from, end)
+      }
+    }
+  } by {
+    can_step_first(river.network, :flood, step, end)
+  }
+}
+
+// Once nothing is pending, a disease has been passed to every site that has to certify for it.
+proof fn no_site_is_missed(river: River, lot: Lot, has_disease: [Bool], disease: Name) {
+  require has_disease.size == river.reaches.size
+  require every id, reach in river.reaches {
+    if is_required_in(disease, reach) { has_disease[id] or is_barred_at(river, lot, id) }
+  }
+
+  require every step: Step {
+    if river.network.can_swim(step, :flood) and has_disease[step.to] {
+      has_disease[step.from] or is_barred_at(river, lot, step.from)
+    }
+  }
+
+  claim every site in 0..has_disease.size {
+    if is_to_certify(river, lot, site, disease) { has_disease[site] }
+  }
+
+  prove every step: Step {
+    every end in 0..river.reaches.size {
+      if river.network.can_swim(step, :flood) and can_get_to(river.network, :flood, step.to, end) {
+        can_get_to(river.network, :flood, step.from, end)
+      }
+    }
+  } by {
+    can_step_first(river.network, :flood, step, end)
+  }
+
+  spec is_marked =
+    range_list(0, has_disease.size).map(id => has_disease[id] or is_barred_at(river, lot, id))
+  marks_spread_back(river.network, :flood, is_marked)
 }
