@@ -142,6 +142,9 @@ pub fn Schedule.release(self, index: Size) -> Release {
 
 // The lot or the mix with this name, with its sources in the order of the plan's lots.
 pub fn Schedule.lot(self, name: Str) -> Lot fails PlanError {
+  claim succeeds == @plan.names().has(name)
+  claim if succeeds { @plan.describes(name, result) }
+
   if not @positions.has(name) { fail PlanError.unknown_lot(name) }
   sources = Set.of(@sources_of(name))
   Lot.mix(name, @plan.lots.filter(source => sources.has(source)).map(source => Lot.of(source)))
@@ -151,11 +154,12 @@ pub fn Schedule.lot(self, name: Str) -> Lot fails PlanError {
 fn Schedule.sources_of(self, name: Str) -> List<Source> {
   proved require @positions.has(name)
   claim every source: Source { result.has(source) == @plan.has_in_lot(name, source) }
+  claim every source in result { @plan.lots.has(source) }
 
   var sources = List<Source>(), seen = Set<Text>(), pending: List<Text> = [name]
   while pending.pop() is some(next) {
     invariant every part in pending { @positions.has(part) and @plan.is_inside(part, name) }
-    invariant every source in sources { @plan.has_in_lot(name, source) }
+    invariant every source in sources { @plan.has_in_lot(name, source) and @plan.lots.has(source) }
     invariant seen.has(name) or pending.has(name)
     invariant @plan.is_explored(seen, pending, sources)
 
