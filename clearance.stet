@@ -92,6 +92,8 @@ pub fn describe_waters(river: River, site: ReachId) -> Text {
 
 // Takes every reach as a release site, in the river's order, and divides the window into periods.
 pub fn find_sites(river: River, lot: Lot, window: Window) -> List<Site> {
+  claim result == finder.find_sites(river, lot, window)
+
   finder.find_sites(river, lot, window)
 }
 
