@@ -71,6 +71,12 @@ pub fn write_sites<E>(river: River, lot: Lot, sites: [Site], add: fn(Str) fails 
 }
 
 fn describe_period(river: River, lot: Lot, site: ReachId, period: Period) -> Text {
+  spec printed = result.parts('\n')
+
+  // No certificate is left out, and no name adds a line.
+  claim printed.size
+    == period.outlook.to_clear.size + if period.outlook.deciding_reach is none { 2 } else { 3 }
+
   Period { days, outlook } = period
   verdict = outlook.verdict.name.upper_ascii()
   var lines: List<Text> = [
