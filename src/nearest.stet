@@ -25,7 +25,6 @@ pub fn nearest_goals(network: Network, level: Level, is_goal: [Bool]) -> List<Re
 
   var leads = List<Lead?>.filled(is_goal.size, none), found = List<ReachId>()
   for goal in 0..is_goal.size {
-    invariant is_search(network, level, is_goal, found, leads)
     invariant every earlier in 0..goal {
       if is_goal[earlier] { has_lead(leads, earlier) }
     }
@@ -44,10 +43,6 @@ pub fn nearest_goals(network: Network, level: Level, is_goal: [Bool]) -> List<Re
     for done, exit in network.exits[reach] {
       // Each open step into a finished reach comes from one that has a lead.
       invariant is_search(network, level, is_goal, found, leads)
-      invariant every id in 0..is_goal.size {
-        if is_goal[id] { has_lead(leads, id) }
-      }
-
       invariant every rank in 0..next { is_explored(network, level, leads, found[rank]) }
       invariant every tried in network.exits[reach][..done] {
         if network.can_swim(tried.reversed(), level) { has_lead(leads, tried.to) }

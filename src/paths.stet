@@ -25,8 +25,6 @@ pub proof fn can_step_first(network: Network, level: Level, step: Step, end: Rea
     }
   } by {
     path_can_start_earlier(network, level, step, swim.steps, swim.end)
-    spec longer = Swim { steps: [step] + swim.steps, end: swim.end }
-    prove is_path(network, level, step.from, longer.steps, longer.end)
   }
 }
 

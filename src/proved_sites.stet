@@ -1,6 +1,6 @@
 // What `find_sites` promises a manager, in terms of what `decide` would say of each release.
 import time { Date }
-import ./clearance { Release, decide, does_harm, is_harmless }
+import ./clearance { Release, decide, is_harmless }
 import ./conditions {
   is_barred_from, is_required_in, is_welcome, qualifies, welcome_takes_just_certificates,
 }
@@ -10,7 +10,7 @@ import ./needs { Need, is_barred_at, is_lacking, is_required_at }
 import ./network { Level, Network, ReachId, Step }
 import ./paths { can_get_to }
 import ./river { River }
-import ./sites { Period, Site, find_sites, has_objector, is_objector }
+import ./sites { Period, Site, find_sites, has_objector }
 import ./spread { Swim, is_path }
 import ./windows { Window, each_day_is_in_one_part }
 
@@ -28,8 +28,8 @@ pub proof fn each_day_has_one_period(
   each_day_is_in_one_part(site.periods.map(period => period.days), window.first, window.last, date)
 }
 
-// The two lots may list their sources in different orders, as `Schedule.lot` and `Schedule.release`
-// do.
+// On each of its days, a period has the verdict that the release would get. The two lots may list
+// their sources in different orders, as those from `Schedule.lot` and `Schedule.release` do.
 pub proof fn verdict_is_as_decided(
   river: River,
   lot: Lot,
@@ -51,11 +51,6 @@ pub proof fn verdict_is_as_decided(
     == has_objector(river, release.lot, release.site, release.date, :normal)
   prove has_objector(river, lot, release.site, release.date, :flood)
     == has_objector(river, release.lot, release.site, release.date, :flood)
-  prove (period.outlook.verdict is :refused)
-    == has_objector(river, lot, release.site, release.date, :normal)
-  prove (period.outlook.verdict is :allowed)
-    == (not has_objector(river, lot, release.site, release.date, :normal)
-      and not has_objector(river, lot, release.site, release.date, :flood))
 
   harm_takes_an_objector(river, release, :normal)
   harm_takes_an_objector(river, release, :flood)
@@ -102,9 +97,7 @@ pub proof fn to_clear_is_just_what_it_takes(
   spec site = retested.site
   spec date = retested.date
   prove period.outlook.is_for(river, lot, site, date)
-  harm_takes_an_objector(river, retested, :normal)
   harm_takes_an_objector(river, retested, :flood)
-  flood_keeps_objectors(river, lot, site, date)
   flood_keeps_objectors(river, retested.lot, site, date)
   objector_takes_a_bar_or_a_need(river, lot, site, date)
   objector_takes_a_bar_or_a_need(river, retested.lot, site, date)
@@ -119,7 +112,6 @@ pub proof fn to_clear_is_just_what_it_takes(
     is_needed(river, lot, site, date, need) and not is_barred_at(river, lot, site)
   }
 
-  prove if period.outlook.verdict is :allowed { needs.is_empty() }
   prove if period.outlook.verdict is not :allowed {
     has_objector(river, retested.lot, site, date, :flood)
       == (needs.is_empty() or any need in needs { not gained.has(need) })
@@ -129,12 +121,6 @@ pub proof fn to_clear_is_just_what_it_takes(
 proof fn harm_takes_an_objector(river: River, release: Release, level: Level) {
   claim is_harmless(river, release, level)
     == not has_objector(river, release.lot, release.site, release.date, level)
-
-  prove every swim: Swim {
-    if does_harm(river, release, level, swim) {
-      is_objector(river, release.lot, release.site, release.date, level, swim.end)
-    }
-  }
 }
 
 proof fn flood_keeps_objectors(river: River, lot: Lot, site: ReachId, date: Date) {

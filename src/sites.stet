@@ -234,10 +234,10 @@ proof fn outlook_is_the_same(
       is_welcome(source, reach, one) == is_welcome(source, reach, other)
     }
   } by {
+    // On either day, a welcome depends on the date only through the certificates that are held.
     welcome_takes_just_certificates(source, reach, one)
     welcome_takes_just_certificates(source, reach, other)
   }
 
   prove every reach in river.reaches { qualifies(lot, reach, one) == qualifies(lot, reach, other) }
-  prove every need: Need { is_lacking(lot, need, one) == is_lacking(lot, need, other) }
 }

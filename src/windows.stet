@@ -39,7 +39,6 @@ pub fn Window.steady_parts(self, lot: Lot) -> List<Window> {
 
   var parts = List<Window>(), first = @first
   loop {
-    invariant first <= @last
     invariant if parts.last() is some(part) {
       is_division(parts, @first, part.last) and is_day_before(part.last, first)
     } else {
