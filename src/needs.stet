@@ -93,7 +93,20 @@ pub fn diseases_to_certify(river: River, lot: Lot) -> List<List<Name>> {
     no_site_is_missed(river, lot, diseases.map(found => found.has(disease)), disease)
   }
 
-  diseases.map(each => each.keys().sorted())
+  // This step keeps the proof quick.
+  prove every site, found in diseases {
+    every disease: Name {
+      found.has(disease) == is_to_certify(river, lot, site, disease)
+    }
+  }
+
+  diseases.map(each => in_order(each))
+}
+
+fn in_order(diseases: Set<Name>) -> List<Name> {
+  claim every disease: Name { result.has(disease) == diseases.has(disease) }
+
+  diseases.keys().sorted()
 }
 
 fn find_barred(river: River, lot: Lot) -> List<Bool> {
