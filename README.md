@@ -15,6 +15,7 @@ to. It's a library, with a small command that drives it.
     stet build
     tmp/main check examples/river.json examples/plan.json
     tmp/main waters examples/river.json "Mill Pool"
+    tmp/main sites examples/river.json examples/plan.json RB-1 2027-12-01 2028-01-31
 
 `check` decides each release in a plan, and prints decisions like this one:
 
@@ -32,6 +33,27 @@ A plan with no releases is bad input, though the library accepts it and gives an
 
 `waters` lists the reaches that fish can get to from one reach. Use it to review a survey, since no
 program can notice a connection that was left out.
+
+`sites RIVER PLAN LOT FIRST LAST` shows where and when a lot or a mix may go. It takes every reach as
+a release site, in the river's order, and divides the days from FIRST through LAST into periods:
+
+    ALLOWED: RB-1 into Reservoir from 2027-12-01 through 2027-12-31
+    REFUSED: RB-1 into Reservoir from 2028-01-01 through 2028-01-31
+      Deciding reach: Reservoir, at normal level
+      To clear: certify RB-1 for IPN
+      To clear: certify RB-1 for whirling disease
+    ...
+    Reaches allowed on at least one day: 7 of 7
+
+A period is a longest run of days with the same verdict and the same lines under it. The verdict and
+the deciding reach are those that `check` would give, and `check` has the path and the screens.
+"To clear" lists every certificate that's missing for any water that the fish could get to, even in
+a flood, in the order of the plan's lots and then of the diseases' bytes. There are no such lines if
+any of those waters objects to a source's strain or fertility, since no certificate would help.
+
+It exits with 0 if any reach is allowed on any day, 1 if none is, 2 for bad input and 3 if output was
+lost. The plan's releases have no effect on the answer, and there may be none, but a slip in one is
+still bad input. So are an unknown LOT, an impossible date and a LAST that's before FIRST.
 
 ## The files
 Both are JSON, and examples/ has one of each. A field that's marked `?` may be left out. An unknown
@@ -78,12 +100,18 @@ To do without JSON, pass a `Survey` to `River.new`, and make lots with `Lot.of` 
 `Decision` holds the path, the breaches and the screens as data. `Spread.new` finds the reachable
 waters alone, and `describe_decision` and `describe_waters` give the command's reports.
 
+`find_sites(river, schedule.lot(name), Window { first, last })` gives the answer of `sites` as data:
+a `Site` for each reach, with its periods. `describe_sites` gives the report, and `write_sites` passes
+it on in pieces, since it can be very long. What's to clear follows the order of the lot's sources,
+and has their names. `Schedule.lot` puts them in the plan's order, while a release's lot has them in
+the order of its mixes. A window whose last day is before its first panics as it's made.
+
 Each name, strain and disease in a `Survey`, a `Plan` or a `Source` is a `Name`, which is text that
 isn't blank. Putting blank text there panics at once, so there's never a verdict on it. For text
 that comes from outside, call `Name.of(text)`, which returns none if it's blank.
 
-A reach's id is its position in the survey. So use a schedule, a release or a decision only with the
-river that it came from, since another river would read its ids as other reaches.
+A reach's id is its position in the survey. So use a schedule, a release, a decision or a site only
+with the river that it came from, since another river would read its ids as other reaches.
 
 ## How long it takes
 Each release is searched by itself, so the time is mostly the number of releases times the reaches
@@ -93,6 +121,12 @@ the river, and more if its lot has many sources or mixes, or the reaches have ma
 With 100,000 reaches and 200 releases, it took about 0.2 seconds where barriers kept each release to
 a few reaches. On branching rivers with no barriers, where every release gets to every reach, it took
 from 2 to 11 seconds, depending on the river's shape and how busy the machine was.
+
+`sites` searches for all the sites together, and again only on a day when a source starts or stops
+being certified for a disease. So the time is mostly the number of those days times the size of the
+river, plus the size of the report. The window's length alone costs nothing. With 100,000 reaches,
+no barriers and six certificates that divide a year into 13 periods, it took 1 to 2 seconds and
+under 250 MB, and the report was 350 MB.
 
 ## How far you can trust it
 The proofs cover every call that returns. They start at the survey and the plan as they come out of
@@ -130,6 +164,21 @@ line to it. The check of a plan's releases counts as a success exactly when all 
 and `check` never succeeds on a plan with none. What the lines say, and turning that success into exit
 code 0, are only tested.
 
+**Proved, of a lot's sites,** as data. src/proved_sites.stet states the first three.
+- A site's periods have each day of the window exactly once, and no other day.
+- On each of its days, a period has the verdict that `decide` gives that release.
+- Whichever certificates the lot gains, a release that wasn't allowed becomes allowed exactly when it
+  had some to clear, and has gained them all. An allowed release has none to clear.
+- Every reach is a site, in the river's order. Its periods are earliest first, and each differs from
+  the one before in its verdict, its deciding reach or its list to clear.
+- Just the periods that aren't allowed have a deciding reach. Fish can get to it, at normal level if
+  they're refused, and it objects on each day. That it's the one that `check` names is only tested.
+- A lot that's looked up by name has just the sources that the plan gives it, and is found exactly
+  when the plan has that name.
+
+A period's report is proved to have the right number of lines, so no name can add one. What they say,
+the count in the last line and the exit code are only tested.
+
 **Only tested,** by examples:
 - Reading JSON: the defaults, and refusing unknown fields and impossible dates.
 - Finding a mix that contains itself, in every way that three mixes can contain each other.
@@ -148,11 +197,16 @@ code 0, are only tested.
 - Which breaches and other objectors are listed.
 - The words of every line that `check` and `waters` print.
 
+**Only tested,** against the same model, a day at a time, on over 1,000 random rivers and plans:
+- That a period's deciding reach is the nearest, with ties broken as `check` breaks them.
+- The order of what's to clear, and that none of it repeats.
+- The words of every line that `sites` prints.
+
 **Checked at run time:** that a site and each connection name reaches of the river, that a mix has
-parts, and that a schedule has the release that's asked for. A caller of the library who breaks one
-of these gets a panic, where the command reports bad input. It's also checked that a released lot
-has a source, since the function that finds a mix which contains itself has no claims. A fault there
-couldn't drop a source.
+parts, that a window doesn't run backward, and that a schedule has the release that's asked for. A
+caller of the library who breaks one of these gets a panic, where the command reports bad input. It's
+also checked that a lot which is released or looked up has a source, since the function that finds a
+mix which contains itself has no claims. A fault there couldn't drop a source.
 
 Each `Name` is checked for being blank when it's made. Given that check, it's proved that no strain
 or disease in any river or release is blank, with or without JSON.
