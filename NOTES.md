@@ -1,7 +1,10 @@
 # Notes
 
 ## Open questions about the spec
-None.
+- Should `--lines` be able to cut "Screen first" lines? Its ticket says to print just the first N
+  lines, but rule 9 says that every crossing is listed, and the ticket doesn't mention that rule. A
+  slip with only some of the crossings could get fish released with one still open. So they're all
+  kept, and a short conditional decision can be longer than N + 1 lines.
 
 ## Rules that must always hold
 1. No release is allowed if its fish could get to a reach whose conditions they don't meet, at
@@ -9,14 +12,15 @@ None.
 2. No release is held back by a reach that its fish can't get to, or whose conditions they meet.
 3. A barrier that blocks upstream travel never blocks downstream travel unless it's marked so.
 4. Every reported path starts at the release site, ends at the deciding reach, and uses only real
-   connections, in a direction that fish can swim.
+   connections, in a direction that fish can swim. `--lines` may cut off a path's printed lines, and
+   then counts them as left out.
 5. A mixed lot qualifies only if all its sources do.
 6. Once a conditional release's crossings are screened, its fish can't get to any reach whose
    conditions they don't meet.
 7. A misspelled field, or a name that matches nothing, never drops a protection silently.
 8. Each decision is about what the manager wrote: every population, connection and barrier of the
    survey, and the release's own site, date and sources.
-9. The report lists every crossing that a conditional release has to screen.
+9. The report lists every crossing that a conditional release has to screen, even with `--lines`.
 10. A null or a blank never drops a protection, and never satisfies one. Text is blank if it has
     nothing but spaces, no-break spaces, tabs, carriage returns and line feeds.
 11. `check` exits with 0 only if it decided at least one release, and allowed them all.
@@ -25,6 +29,8 @@ None.
 13. `sites` never disagrees with `check` about a day's verdict.
 14. Getting every certificate under "To clear" makes the release allowed, and leaving any one out
     doesn't.
+15. `--lines` never changes a verdict, the order of the decisions or the exit code of a check.
+16. The count in a short decision is exactly the number of lines that were left out.
 
 ## Other rules
 - A release is conditional only where a flood alone leads to a reach that objects. It isn't cleared
@@ -49,3 +55,6 @@ None.
 - `sites` tells periods and "To clear" lines apart by the real names in them. Two names that differ
   only in control characters are printed alike, but are still two names.
 - For a river with no reaches, `sites` prints only its last line, with "0 of 0", and exits with 1.
+- In a short decision, "Screen first" lines that are past the first N come after the count, and
+  aren't counted as left out. If nothing else is past the first N, the decision is printed whole.
+- The count of lines that were left out has no commas, as in "... and 1200 more lines".
