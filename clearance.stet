@@ -61,6 +61,9 @@ pub type Release = decisions.Release
 pub type Decision = decisions.Decision
 pub type Verdict = decisions.Verdict
 
+// How many of a decision's first lines to show, from 2 through 1000.
+pub type LineLimit = text_report.LineLimit
+
 // Where and when a lot may go.
 pub type Window = windows.Window
 pub type Site = finder.Site
@@ -81,6 +84,16 @@ pub fn describe_decision(river: River, release: Release, decision: Decision) -> 
   claim result == text_report.describe_decision(river, release, decision)
 
   text_report.describe_decision(river, release, decision)
+}
+
+// Gives the first lines of the same text, a count of those left out, and every crossing to screen.
+pub fn describe_short_decision(
+  river: River,
+  release: Release,
+  decision: Decision,
+  limit: LineLimit,
+) -> Text {
+  text_report.describe_short_decision(river, release, decision, limit)
 }
 
 // Lists the reaches that fish can get to from a site, nearest first, and how they come to each.

@@ -13,7 +13,7 @@ import ./plan { Mix, Plan, Proposal }
 import ./river { River, Survey, SurveyedConnection, SurveyedPopulation, SurveyedReach }
 import ./samples { day }
 import ./sites { Outlook, Period, Site, find_sites }
-import ./text_report { describe_decision, describe_sites, describe_waters }
+import ./text_report { describe_decision, describe_short_decision, describe_sites, describe_waters }
 import ./windows { Window }
 
 // The fewest connections between the site and each reach that fish can get to.
@@ -270,6 +270,24 @@ fn expected_report(survey: Survey, proposal: Proposal, decision: Decision) -> Te
   lines.join("\n") + "\n"
 }
 
+// What should be printed in place of a whole report, when it's limited to so many lines.
+fn expected_short_report(whole: Str, limit: Int) -> Text {
+  var first = "", screens = "", left_out = 0
+  for at, line in whole.lines() {
+    if at < limit {
+      first.add("{line}\n")
+    } else if line.starts_with("  Screen first:") {
+      screens.add("{line}\n")
+    } else {
+      left_out += 1
+    }
+  }
+
+  if left_out == 1 { first.add("  ... and 1 more line\n") }
+  if left_out > 1 { first.add("  ... and {left_out} more lines\n") }
+  first + screens
+}
+
 // What the waters command should print.
 fn expected_waters(survey: Survey, site: Str) -> Text {
   var lines = List<Text>(), listed = Set<Text>()
@@ -305,8 +323,13 @@ fn compare_on_random_river(edit rng: Rng) -> List<Decision> {
   decisions = releases.map(release => decide(river, release))
   for index, proposal in plan.releases {
     expect_as_modeled(survey, plan, proposal, decisions[index])
-    expect describe_decision(river, releases[index], decisions[index])
-      == expected_report(survey, proposal, decisions[index])
+    whole = expected_report(survey, proposal, decisions[index])
+    expect describe_decision(river, releases[index], decisions[index]) == whole
+    for limit in 2..=whole.lines().size + 1 {
+      expect describe_short_decision(river, releases[index], decisions[index], limit)
+        == expected_short_report(whole, limit)
+    }
+
     expect describe_waters(river, releases[index].site) == expected_waters(survey, proposal.reach)
   }
 

@@ -8,6 +8,9 @@ import ./river { River }
 import ./sites { Period, Site, count_ever_allowed }
 import ./spread { Spread }
 
+// How many of a decision's first lines to show. Two are enough for the verdict and deciding reach.
+pub type LineLimit = Int where 2 <= it <= 1000
+
 pub fn describe_decision(river: River, release: Release, decision: Decision) -> Text {
   spec printed = result.parts('\n')
 
@@ -23,6 +26,29 @@ pub fn describe_decision(river: River, release: Release, decision: Decision) -> 
     printed.has(printf.replace_control_chars(screen_line(river, screen)))
   }
 
+  join_lines(decision_lines(river, release, decision))
+}
+
+// Gives a decision's first lines, and counts those that it leaves out. It never leaves out a
+// screen, since the release would then look safe with that crossing still open.
+pub fn describe_short_decision(
+  river: River,
+  release: Release,
+  decision: Decision,
+  limit: LineLimit,
+) -> Text {
+  lines = decision_lines(river, release, decision)
+  first_screen = lines.size - decision.screens.size
+  if first_screen <= limit { return join_lines(lines) }
+  join_lines(lines[..limit] + [left_out_line(first_screen - limit)] + lines[first_screen..])
+}
+
+fn left_out_line(count: Int) -> Text {
+  if count == 1 { "  ... and 1 more line" } else { "  ... and {count} more lines" }
+}
+
+// The screens come last.
+fn decision_lines(river: River, release: Release, decision: Decision) -> List<Text> {
   verdict = decision.verdict.name.upper_ascii()
   site = river.name_of(release.site)
   var lines: List<Text> = [
@@ -38,7 +64,7 @@ pub fn describe_decision(river: River, release: Release, decision: Decision) -> 
 
   prove every screen in decision.screens { lines.has(screen_line(river, screen)) }
 
-  join_lines(lines)
+  lines
 }
 
 // Lists the reaches that fish can get to from a site, nearest first, and how they come to each.

@@ -33,6 +33,19 @@ test "a slip in either file can be told apart" {
     fails library.PlanError.unknown_lot("RB-9")
 }
 
+test "a decision can be kept short, within the limits that the command has" {
+  river = River.from_json(river_json)
+  release = Plan.from_json(plan_json).resolve(river).release(1)
+  expect library.describe_short_decision(river, release, decide(river, release), 2) == """
+    CONDITIONAL: RB-2 into Reservoir on 2027-04-15
+      Deciding reach: Spring Creek, in a flood
+      ... and 4 more lines
+      Screen first: from Mill Pool upstream past Mill Weir (flood only) to Spring Creek
+
+    """
+  expect library.LineLimit.of(each(1, 1001)) is none and library.LineLimit.of(1000) == 1000
+}
+
 test "a lot's sites come as data and as text" {
   river = River.from_json(river_json)
   lot = Plan.from_json(plan_json).resolve(river).lot("RB-1")
