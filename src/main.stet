@@ -1,7 +1,7 @@
 // The command that drives the library. Only this module reads files or prints.
 import clearance {
-  Plan, River, Schedule, Window, count_ever_allowed, decide, describe_decision, describe_waters,
-  find_sites, write_sites,
+  LineLimit, Plan, River, Schedule, Window, count_ever_allowed, decide, describe_decision,
+  describe_short_decision, describe_waters, find_sites, write_sites,
 }
 import cli
 import io
@@ -10,12 +10,18 @@ import time { Date }
 
 // Decides which hatchery fish may be released into which waters.
 type Command =
-  | check(river: cli.File, plan: cli.File)  // decide each release in a plan
-  | waters(river: cli.File, reach: Text)    // list the waters that fish can get to from a reach
+  | check(river: cli.File, plan: cli.File, CheckOptions)  // decide each release in a plan
+  | waters(river: cli.File, reach: Text)  // list the waters that fish can get to from a reach
   // show where and when a lot may go
   | sites(river: cli.File, plan: cli.File, lot: Text, first: Date, last: Date)
 
+// `lines` is a list so that each value is checked, though only the last one counts.
+data CheckOptions {
+  lines: List<LineLimit>,  // print each decision's screens and first N lines
+}
+
 Command is cli.Cli
+CheckOptions is cli.Cli { lines as "--lines N" }
 
 table Outcome | exit_code: u8 {
   done        | 0
@@ -31,7 +37,7 @@ fn main() -> u8 {
   claim Console.print never called and Console.line never called
 
   command = cli.read<Command>("clearance", prints_help: false) catch e {
-    if e.reason is not :help { return cli.report(e) }
+    if e.reason is not :help { return cli.report(with_lines_named(e)) }
     print(e.help.map(line => "{line}\n").join("")) catch failure { return report(failure) }
     return Outcome.done.exit_code
   }
@@ -40,22 +46,32 @@ fn main() -> u8 {
   outcome.exit_code
 }
 
+// If --lines has no number, it takes the file after it, and cli only reports that a file is
+// missing.
+fn with_lines_named(e: cli.Error) -> cli.Error {
+  if e.reason is :too_few and e.command == "check" and Env.args().has("--lines") {
+    return cli.invalid("clearance", "too few arguments: expected --lines N RIVER PLAN")
+  }
+
+  e
+}
+
 fn report(failure: Failure) -> u8 {
   io.report(failure.outcome.exit_code, "clearance: {system.unquoted_line(failure.message)}")
 }
 
 fn run(command: Command) -> Outcome {
   // A check is done only if it had a release to decide, and allowed them all.
-  claim if succeeds and command is :check(_, _) and result is :done {
-    any check_releases(_, schedule) returned :done { schedule.size() > 0 }
+  claim if succeeds and command is :check(_, _, _) and result is :done {
+    any check_releases(_, schedule, _) returned :done { schedule.size() > 0 }
   }
 
   match command {
-    :check(river_file, plan_file) => {
+    :check(river_file, plan_file, options) => {
       river = read_river(river_file)
       schedule = read_schedule(plan_file, river)
       if schedule.size() == 0 { fail bad_input("{plan_file}: the plan has no releases") }
-      check_releases(river, schedule)
+      check_releases(river, schedule, options.lines.last())
     }
     :waters(river_file, reach) => {
       river = read_river(river_file)
@@ -78,7 +94,7 @@ fn run(command: Command) -> Outcome {
   }
 }
 
-fn check_releases(river: River, schedule: Schedule) -> Outcome {
+fn check_releases(river: River, schedule: Schedule, lines: LineLimit?) -> Outcome {
   claim if succeeds {
     (result is :done) == every index in 0..schedule.size() {
       decide(river, schedule.release(index)).verdict is :allowed
@@ -91,7 +107,11 @@ fn check_releases(river: River, schedule: Schedule) -> Outcome {
     decision = decide(river, release)
     if decision.verdict is not :allowed { outcome = :not_cleared }
     if index > 0 { print("\n") }
-    print(describe_decision(river, release, decision))
+    if lines is some(limit) {
+      print(describe_short_decision(river, release, decision, limit))
+    } else {
+      print(describe_decision(river, release, decision))
+    }
   }
 
   outcome

@@ -255,6 +255,219 @@ test "a plan with no releases is bad input" with scenarios {
   })
 }
 
+const basin = `
+  {
+    "reaches": [
+      {"name": "Pool"}, {"name": "Riffle"}, {"name": "Bend"},
+      {"name": "Lake", "conditions": {"certificates": ["IPN"]}},
+      {"name": "Outlet", "conditions": {"certificates": ["IPN"]}},
+      {"name": "Estuary", "conditions": {"sterile_only": true}},
+      {"name": "Pond"}, {"name": "Ditch"}, {"name": "Spring"}
+    ],
+    "connections": [
+      {"from": "Pool", "to": "Riffle"}, {"from": "Riffle", "to": "Bend"},
+      {"from": "Bend", "to": "Lake"}, {"from": "Lake", "to": "Outlet"},
+      {"from": "Outlet", "to": "Estuary"},
+      {"from": "Spring", "to": "Ditch", "barrier": {"name": "Weir", "upstream": "flood_only"}}
+    ],
+    "populations": [{"name": "Natives", "strain": "cutthroat", "reaches": ["Spring"]}]
+  }
+  `
+
+// A plan with a release for each (lot, reach). RB-1 is sterile and certified, and RB-2 is neither.
+fn plan_of_releases(releases: [(Str, Str)]) -> Text {
+  healthy = certified(fish("rainbow", :sterile), "IPN", "2027-01-01", "2027-12-31")
+  json.encode(Plan {
+    lots: [
+      Source { ..healthy, name: "RB-1" },
+      Source { ..fish("rainbow", :fertile), name: "RB-2" },
+    ],
+    releases: releases.map(((lot, reach)) => Proposal { lot, reach, date: day("2027-04-15") }),
+  })
+}
+
+test "--lines cuts a long decision, and may come before or after the files" with scenarios {
+  with_tool(() => {
+    expect run_on(basin, plan_of_releases([("RB-2", "Pool")]), "check river plan --lines 4")
+      == CommandResult {
+        exit_code: 1,
+        stdout: """
+          REFUSED: RB-2 into Pool on 2027-04-15
+            Deciding reach: Lake, at normal level
+            Path: Pool
+              downstream to Riffle
+            ... and 5 more lines
+
+          """,
+      }
+
+    expect run_on(basin, plan_of_releases([("RB-1", "Pool")]), "check --lines 2 river plan")
+      == CommandResult {
+        stdout: """
+          ALLOWED: RB-1 into Pool on 2027-04-15
+            Deciding reach: Lake, at normal level
+            ... and 4 more lines
+
+          """,
+      }
+  })
+}
+
+test "a decision that just fits is whole, and one that doesn't has 1 more line" with scenarios {
+  first_eight = """
+    REFUSED: RB-2 into Pool on 2027-04-15
+      Deciding reach: Lake, at normal level
+      Path: Pool
+        downstream to Riffle
+        downstream to Bend
+        downstream to Lake
+      Not met: RB-2 has no current certificate for IPN
+      Also objecting: Outlet
+    """
+
+  with_tool(() => {
+    expect run_on(basin, plan_of_releases([("RB-2", "Pool")]), "check river plan --lines 8")
+      == CommandResult { exit_code: 1, stdout: "{first_eight}\n  ... and 1 more line\n" }
+    expect run_command("check river plan --lines 9")
+      == CommandResult { exit_code: 1, stdout: "{first_eight}\n  Also objecting: Estuary\n" }
+  })
+}
+
+test "each decision is counted by itself, without the blank line" with scenarios {
+  plan = plan_of_releases([
+    ("RB-1", "Pond"),
+    ("RB-2", "Pool"),
+    ("RB-2", "Ditch"),
+    ("RB-1", "Pool"),
+    ("RB-2", "Riffle"),
+  ])
+
+  with_tool(() => {
+    expect run_on(basin, plan, "check river plan --lines 6") == CommandResult {
+      exit_code: 1,
+      stdout: """
+        ALLOWED: RB-1 into Pond on 2027-04-15
+          Deciding reach: Pond, at normal level
+          Path: Pond
+
+        REFUSED: RB-2 into Pool on 2027-04-15
+          Deciding reach: Lake, at normal level
+          Path: Pool
+            downstream to Riffle
+            downstream to Bend
+            downstream to Lake
+          ... and 3 more lines
+
+        CONDITIONAL: RB-2 into Ditch on 2027-04-15
+          Deciding reach: Spring, in a flood
+          Path: Ditch
+            upstream past Weir (flood only) to Spring
+          Not met: RB-2 is fertile and not of the native strain (protecting Natives)
+          Screen first: from Ditch upstream past Weir (flood only) to Spring
+
+        ALLOWED: RB-1 into Pool on 2027-04-15
+          Deciding reach: Lake, at normal level
+          Path: Pool
+            downstream to Riffle
+            downstream to Bend
+            downstream to Lake
+
+        REFUSED: RB-2 into Riffle on 2027-04-15
+          Deciding reach: Lake, at normal level
+          Path: Riffle
+            downstream to Bend
+            downstream to Lake
+          Not met: RB-2 has no current certificate for IPN
+          ... and 2 more lines
+
+        """,
+    }
+  })
+}
+
+test "--lines may be as much as 1000" with scenarios {
+  plan = plan_of_releases([("RB-1", "Pool"), ("RB-1", "Pond")])
+  with_tool(() => {
+    expect run_on(basin, plan, "check river plan --lines 1000") == CommandResult {
+      stdout: """
+        ALLOWED: RB-1 into Pool on 2027-04-15
+          Deciding reach: Lake, at normal level
+          Path: Pool
+            downstream to Riffle
+            downstream to Bend
+            downstream to Lake
+
+        ALLOWED: RB-1 into Pond on 2027-04-15
+          Deciding reach: Pond, at normal level
+          Path: Pond
+
+        """,
+    }
+  })
+}
+
+test "--lines never cuts a crossing to screen, or counts one as left out" with scenarios {
+  falls = `"Alder Falls", "upstream": "blocked"`
+  survey = river_json.replace(falls, falls.replace("blocked", "flood_only"))
+  with_tool(() => {
+    report = run_on(survey, plan_json, "check river plan --lines 2").stdout
+    expect report.split_text("\n\n").get(1) == """
+      CONDITIONAL: RB-2 into Reservoir on 2027-04-15
+        Deciding reach: Spring Creek, in a flood
+        ... and 5 more lines
+        Screen first: from Mill Pool upstream past Mill Weir (flood only) to Spring Creek
+        Screen first: from Upper Alder upstream past Alder Falls (flood only) to Alder Headwaters
+      """
+
+    // Only screens come after the seventh line, so there's nothing to leave out.
+    expect run_command("check river plan --lines {each(7, 8)}") == run_command("check river plan")
+  })
+}
+
+test "--lines changes no verdict, no order and no exit code" with scenarios {
+  choices = [("RB-1", "Pool"), ("RB-2", "Ditch"), ("RB-2", "Pool")]
+  plan = plan_of_releases([choices[each(0..3)], choices[each(0..3)]])
+  with_tool(() => {
+    whole = run_on(basin, plan)
+    for limit in 2..=10 {
+      short = run_command("check river plan --lines {limit}")
+      expect short.exit_code == whole.exit_code
+      expect short.stdout.lines().filter(line => not line.starts_with(" "))
+        == whole.stdout.lines().filter(line => not line.starts_with(" "))
+    }
+  })
+}
+
+test "any other value of --lines, or none, is bad input that names it" with scenarios {
+  with_tool(() => {
+    value = each("1", "1001", "0", "-3", "2.5", "four", "''", "99999999999999999999", "")
+    result = run_command(
+      each(
+        "check river plan --lines {value}",
+        "check river --lines {value} plan",
+        "check --lines {value} river plan",
+        "check river plan --lines {value} --lines 4",
+      )
+    )
+
+    expect result.exit_code == 2 and result.stdout == "" and result.stderr.contains("--lines")
+  })
+}
+
+test "if --lines is given twice, the last one counts" with scenarios {
+  with_tool(() => {
+    expect run_command("check --lines 2 river plan --lines 4")
+      == run_command("check river plan --lines 4")
+  })
+}
+
+test "waters and sites don't take --lines" with scenarios {
+  with_tool(() => {
+    command = each("waters river Reservoir", "sites river plan RB-2 2027-04-01 2027-05-31")
+    expect run_command("{command} --lines 4") == rejection("unknown option --lines (see --help)")
+  })
+}
+
 test "waters lists what's in reach at each level" with scenarios {
   with_tool(() => {
     expect run_command("waters river Reservoir") == CommandResult {
@@ -568,7 +781,13 @@ test "a name can't forge a line of the list of sites" with scenarios {
 test "help is printed in full" with scenarios {
   with_tool(() => {
     expect run_command("check --help") == CommandResult {
-      stdout: "usage: clearance check RIVER PLAN\ndecide each release in a plan\n  -h, --help\n",
+      stdout: """
+        usage: clearance check [options] RIVER PLAN
+        decide each release in a plan
+          --lines N  print each decision's screens and first N lines (2 to 1000) (can be repeated)
+          -h, --help
+
+        """,
     }
   })
 }
@@ -578,6 +797,7 @@ test "output that's lost ends the tool with 3" with scenarios {
     process = start_command(
       each(
         "check river plan",
+        "check river plan --lines 2",
         "waters river Reservoir",
         "sites river plan RB-2 2027-04-01 2027-05-31",
         "--help",

@@ -50,5 +50,13 @@ expect_count 1 '^  Not met: m0 '
 expect_count 49999 '^  Also objecting'
 expect_count 1 '^  Screen first: from r50000 upstream past Weir'
 
+code=0
+"$PROGRAM" check river.json plan.json --lines 1000 > out || code=$?
+[ "$code" = 1 ] || { echo "expected exit code 1 with --lines, but got $code"; exit 1; }
+expect_count 200 '^ALLOWED: s '
+expect_count 997 '^    upstream'
+expect_count 1 '^  \.\.\. and 99003 more lines$'
+expect_count 1 '^  Screen first: from r50000 upstream past Weir'
+
 "$PROGRAM" waters river.json r99999 > out
 expect_count 100000 '^  r'
