@@ -93,6 +93,8 @@ pub fn describe_short_decision(
   decision: Decision,
   limit: LineLimit,
 ) -> Text {
+  claim result == text_report.describe_short_decision(river, release, decision, limit)
+
   text_report.describe_short_decision(river, release, decision, limit)
 }
 

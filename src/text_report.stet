@@ -26,6 +26,9 @@ pub fn describe_decision(river: River, release: Release, decision: Decision) -> 
     printed.has(printf.replace_control_chars(screen_line(river, screen)))
   }
 
+  // This lets a proof compare the short text with this one.
+  claim result == join_lines(decision_lines(river, release, decision))
+
   join_lines(decision_lines(river, release, decision))
 }
 
@@ -37,18 +40,53 @@ pub fn describe_short_decision(
   decision: Decision,
   limit: LineLimit,
 ) -> Text {
+  spec printed = result.parts('\n')
+  spec left_out = lines_before_screens(decision) - limit
+
+  // One run of the whole text's lines is replaced by its count, if there's any to leave out.
+  claim if describe_decision(river, release, decision) returns whole {
+    if left_out <= 0 {
+      result == whole
+    } else {
+      printed.size == whole.parts('\n').size - left_out + 1
+        and printed[..limit] == whole.parts('\n')[..limit]
+        and printed[limit] == printf.replace_control_chars(left_out_line(left_out))
+        and printed[limit + 1..] == whole.parts('\n')[limit + left_out..]
+    }
+  }
+
+  // Whoever has only this text still knows of every crossing to screen.
+  claim every screen in decision.screens {
+    printed.has(printf.replace_control_chars(screen_line(river, screen)))
+  }
+
   lines = decision_lines(river, release, decision)
   first_screen = lines.size - decision.screens.size
   if first_screen <= limit { return join_lines(lines) }
-  join_lines(lines[..limit] + [left_out_line(first_screen - limit)] + lines[first_screen..])
+
+  short = lines[..limit] + [left_out_line(first_screen - limit)] + lines[first_screen..]
+  prove every at, screen in decision.screens { short[limit + 1 + at] == screen_line(river, screen) }
+  prove every screen in decision.screens { short.has(screen_line(river, screen)) }
+  join_lines(short)
 }
 
 fn left_out_line(count: Int) -> Text {
   if count == 1 { "  ... and 1 more line" } else { "  ... and {count} more lines" }
 }
 
-// The screens come last.
+spec fn lines_before_screens(decision: Decision) -> Int {
+  3 + decision.path.size + decision.breaches.size + decision.other_objectors.size
+}
+
 fn decision_lines(river: River, release: Release, decision: Decision) -> List<Text> {
+  spec first_screen = lines_before_screens(decision)
+
+  // The screens come last.
+  claim result.size == first_screen + decision.screens.size
+  claim every at, screen in decision.screens {
+    result[first_screen + at] == screen_line(river, screen)
+  }
+
   verdict = decision.verdict.name.upper_ascii()
   site = river.name_of(release.site)
   var lines: List<Text> = [
@@ -61,8 +99,6 @@ fn decision_lines(river: River, release: Release, decision: Decision) -> List<Te
   for breach in decision.breaches { lines.push("  Not met: {describe_breach(breach)}") }
   for id in decision.other_objectors { lines.push("  Also objecting: {river.name_of(id)}") }
   for step in decision.screens { lines.push(screen_line(river, step)) }
-
-  prove every screen in decision.screens { lines.has(screen_line(river, screen)) }
 
   lines
 }
@@ -169,6 +205,7 @@ fn describe_breach(breach: Breach) -> Text {
 // A name could hold a line break or an escape, and so pass for a verdict of its own.
 fn join_lines(lines: [Text]) -> Text {
   claim result.parts('\n').size == lines.size + 1
+  claim result.parts('\n')[lines.size].is_empty()
   claim every at, line in lines { result.parts('\n')[at] == printf.replace_control_chars(line) }
 
   var text = ""
