@@ -66,7 +66,6 @@ pub fn describe_short_decision(
 
   short = lines[..limit] + [left_out_line(first_screen - limit)] + lines[first_screen..]
   prove every at, screen in decision.screens { short[limit + 1 + at] == screen_line(river, screen) }
-  prove every screen in decision.screens { short.has(screen_line(river, screen)) }
   join_lines(short)
 }
 
