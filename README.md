@@ -31,6 +31,17 @@ It exits with 0 if every release is allowed, 1 if any isn't, 2 for bad input and
 A plan with no releases is bad input, though the library accepts it and gives an empty schedule.
 `--help` decides nothing and exits with 0, or with 3 if the help was lost.
 
+`check --lines N` keeps each decision short. N is from 2 through 1000, and the option may come before
+or after the files. A longer decision has its first N lines, and then a count of those left out.
+"Screen first" lines are never left out, since the release isn't safe without every one of them, so
+allow room for them on a slip. With `--lines 3`, the decision above is:
+
+    CONDITIONAL: RB-2 into Reservoir on 2027-04-15
+      Deciding reach: Spring Creek, in a flood
+      Path: Reservoir
+      ... and 3 more lines
+      Screen first: from Mill Pool upstream past Mill Weir (flood only) to Spring Creek
+
 `waters` lists the reaches that fish can get to from one reach. Use it to review a survey, since no
 program can notice a connection that was left out.
 
@@ -99,6 +110,8 @@ pub fn verdicts(river_json: Str, plan_json: Str) -> List<Verdict> {
 To do without JSON, pass a `Survey` to `River.new`, and make lots with `Lot.of` and `Lot.mix`. A
 `Decision` holds the path, the breaches and the screens as data. `Spread.new` finds the reachable
 waters alone, and `describe_decision` and `describe_waters` give the command's reports.
+`describe_short_decision(river, release, decision, limit)` gives the text of `--lines`. Its limit is a
+`LineLimit`, so a number outside 2 through 1000 panics. `LineLimit.of(n)` returns none for one.
 
 `find_sites(river, schedule.lot(name), Window { first, last })` gives the answer of `sites` as data:
 a `Site` for each reach, with its periods. `describe_sites` gives the report, and `write_sites` passes
@@ -164,6 +177,11 @@ line to it. The check of a plan's releases counts as a success exactly when all 
 and `check` never succeeds on a plan with none. What the lines say, and turning that success into exit
 code 0, are only tested.
 
+**Proved, of a short decision:** it's the whole report, except that any lines between the first N and
+the screens are replaced by one line, which is made from their exact number. Every screen still has
+its line. Whether a check succeeds doesn't depend on `--lines`. The words of the count, reading the
+option, and that `check` prints the short decisions in the plan's order are only tested.
+
 **Proved, of a lot's sites,** as data. src/proved_sites.stet states the first three.
 - A site's periods have each day of the window exactly once, and no other day.
 - On each of its days, a period has the verdict that `decide` gives that release.
@@ -195,7 +213,7 @@ the count in the last line and the exit code are only tested.
 - That no mix is wrongly found to contain itself, in whatever order the mixes are listed.
 - How a tie for the nearest reach or the shortest path is broken, and that every screen is needed.
 - Which breaches and other objectors are listed.
-- The words of every line that `check` and `waters` print.
+- The words of every line that `check` and `waters` print, and of a short decision at each length.
 
 **Only tested,** against the same model, a day at a time, on over 1,000 random rivers and plans:
 - That a period's deciding reach is the nearest, with ties broken as `check` breaks them.
@@ -203,10 +221,11 @@ the count in the last line and the exit code are only tested.
 - The words of every line that `sites` prints.
 
 **Checked at run time:** that a site and each connection name reaches of the river, that a mix has
-parts, that a window doesn't run backward, and that a schedule has the release that's asked for. A
-caller of the library who breaks one of these gets a panic, where the command reports bad input. It's
-also checked that a lot which is released or looked up has a source, since the function that finds a
-mix which contains itself has no claims. A fault there couldn't drop a source.
+parts, that a window doesn't run backward, that a `LineLimit` is in range, and that a schedule has the
+release that's asked for. A caller of the library who breaks one of these gets a panic, where the
+command reports bad input. It's also checked that a lot which is released or looked up has a source,
+since the function that finds a mix which contains itself has no claims. A fault there couldn't drop
+a source.
 
 Each `Name` is checked for being blank when it's made. Given that check, it's proved that no strain
 or disease in any river or release is blank, with or without JSON.
