@@ -142,8 +142,9 @@ no barriers and six certificates that divide a year into 13 periods, it took 1 t
 under 250 MB, and the report was 350 MB.
 
 ## How far you can trust it
-The proofs cover every call that returns. They start at the survey and the plan as they come out of
-the JSON reader, and none of them can tell whether the survey matches the real river.
+The proofs are about the answers that the program gives, so they don't rule out a panic or a hang.
+They start at the survey and the plan as they come out of the JSON reader, and none of them can tell
+whether the survey matches the real river.
 
 **Proved, of the survey and the plan:**
 - The river has just what the survey says. Each reach keeps its conditions, each population is in
@@ -164,45 +165,50 @@ the survey and the plan.
 - Fertile fish of an allowed release never get to a protected population of another strain.
 - The path leads from the site to the deciding reach, along real connections that fish can swim in
   that direction at the stated level.
-- Unless the release is allowed, the deciding reach does object. If it's allowed, the deciding reach
-  is one with conditions, at normal level if possible, or the site if fish can get to none. Either
-  way, there's no shorter path to such a reach at the stated level.
+- If the release isn't allowed, the deciding reach objects to it, and no reach that objects is nearer
+  at the stated level.
+- If it's allowed, the deciding reach is the nearest one with conditions, looking first at normal
+  level and then in a flood. If fish can get to none, it's the site.
+- There's no shorter path to the deciding reach at the stated level.
 - A barrier lets fish downstream unless it's marked otherwise.
 - A lot that's made by `Lot.mix` qualifies for a reach exactly when all its parts do.
 - For a conditional release, every path to a reach that objects goes through a listed screen, and
   each screen is on a crossing that only a flood opens.
 
-**Proved, of a decision's report:** it has a line for each of the decision's screens, and no name can add a
-line to it. The check of a plan's releases counts as a success exactly when all of them are allowed,
-and `check` never succeeds on a plan with none. What the lines say, and turning that success into exit
-code 0, are only tested.
-
-**Proved, of a short decision:** it's the whole report, except that any lines between the first N and
-the screens are replaced by one line, which is made from their exact number. Every screen still has
-its line. Whether a check succeeds doesn't depend on `--lines`. The words of the count, reading the
-option, and that `check` prints the short decisions in the plan's order are only tested.
+**Proved, of `check`:** once it has decided and printed a plan's releases, it counts that as a success
+exactly when all of them are allowed, with or without `--lines`. A plan with no releases is never a
+success. Turning a success into exit code 0 is only tested.
 
 **Proved, of a lot's sites,** as data. src/proved_sites.stet states the first three.
 - A site's periods have each day of the window exactly once, and no other day.
 - On each of its days, a period has the verdict that `decide` gives that release.
-- Whichever certificates the lot gains, a release that wasn't allowed becomes allowed exactly when it
-  had some to clear, and has gained them all. An allowed release has none to clear.
+- Getting every certificate that's listed to clear makes the release allowed, and leaving any one out
+  doesn't. If none is listed, the release is allowed already, or no certificates would make it so.
+  An allowed release never has any listed.
 - Every reach is a site, in the river's order. Its periods are earliest first, and each differs from
   the one before in its verdict, its deciding reach or its list to clear.
-- Just the periods that aren't allowed have a deciding reach. Fish can get to it, at normal level if
-  they're refused, and it objects on each day. That it's the one that `check` names is only tested.
+- A period has a deciding reach exactly when it isn't allowed. That reach objects on each day, and
+  fish can get to it, at normal level if the period is refused. That it's the one that `check` names
+  is only tested.
 - A lot that's looked up by name has just the sources that the plan gives it, and is found exactly
   when the plan has that name.
 
-A period's report is proved to have the right number of lines, so no name can add one. What they say,
-the count in the last line and the exit code are only tested.
+**Proved, of the text** of one decision or one period:
+- It has the right number of lines, so no name can add one.
+- A decision has a line for each of its screens, even when it's kept short.
+- A short decision is the whole one, except that any lines between the first N and the screens are
+  replaced by one line.
+
+What the lines say is only tested. That includes the verdict, the crossing that a screen's line names,
+and the numbers in "... and 12 more lines" and in the last line of `sites`. It's also only tested that
+the command prints every decision or period, in order.
 
 **Only tested,** by examples:
 - Reading JSON: the defaults, and refusing unknown fields and impossible dates.
 - Finding a mix that contains itself, in every way that three mixes can contain each other.
 - Which message each slip gets.
 - That no name can add a line to what `waters` prints.
-- Reading the files, writing the output and the exit codes.
+- Reading the files and the arguments, including `--lines`, writing the output and the exit codes.
 - That it finishes without a panic.
 - That the command's memory is in proportion to the plan, however its lots are mixed.
 
@@ -223,9 +229,9 @@ the count in the last line and the exit code are only tested.
 **Checked at run time:** that a site and each connection name reaches of the river, that a mix has
 parts, that a window doesn't run backward, that a `LineLimit` is in range, and that a schedule has the
 release that's asked for. A caller of the library who breaks one of these gets a panic, where the
-command reports bad input. It's also checked that a lot which is released or looked up has a source,
-since the function that finds a mix which contains itself has no claims. A fault there couldn't drop
-a source.
+command reports bad input. It's also checked that a lot which is released or looked up has a source.
+So even if a mix that contains itself went unnoticed, it would keep all its sources, or cause a panic
+if it had none.
 
 Each `Name` is checked for being blank when it's made. Given that check, it's proved that no strain
 or disease in any river or release is blank, with or without JSON.
