@@ -1,7 +1,7 @@
 // A river system, built from the manager's survey of it.
 import json { Json }
 import ./conditions { Conditions, Population, Reach }
-import ./names { Name }
+import ./names { Name, words_in }
 import ./network { Barrier, Connection, Network, ReachId }
 
 // The river as the manager writes it, with reaches given by name. None of the lists has a default,
@@ -50,6 +50,10 @@ pub type River {
   // A name leads to the one reach that has it.
   claim every name, id in @ids { id < @reaches.size and @reaches[id].name == name }
   claim every id, reach in @reaches { @ids.get(reach.name) == id }
+  // No reach can be taken for another whose name only has other blanks.
+  claim every id, reach in @reaches {
+    every earlier in 0..id { words_in(@reaches[earlier].name) != words_in(reach.name) }
+  }
 
 // Whether the river has all that the survey says, in the same order, and nothing else.
 pub spec fn River.is_of(self, survey: Survey) -> Bool {
