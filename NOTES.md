@@ -31,6 +31,8 @@
     doesn't.
 15. `--lines` never changes a verdict, the order of the decisions or the exit code of a check.
 16. The count in a short decision is exactly the number of lines that were left out.
+17. No accepted survey has two reaches whose names have the same words in the same order. Words are
+    separated by the characters that count as blank.
 
 ## Other rules
 - A release is conditional only where a flood alone leads to a reach that objects. It isn't cleared
@@ -41,8 +43,8 @@
 - An allowed release is decided by the nearest reach that has any conditions, looking at normal level
   first and then in flood. If there's none, it's decided by the release site.
 - Names of reaches, lots, strains and diseases are compared exactly, including case and spaces.
-- Two reaches can't share a name, a reach can't be connected to itself, and a population has to
-  live in at least one reach.
+- A reach can't be connected to itself, and a population has to live in at least one reach.
+- Only reaches are refused for having the same words. Lots "A" and "A " are two lots.
 - The screens that a conditional release needs are at the edge of the waters that the fish get to at
   normal level, even if fewer screens farther away would do.
 - "Nearest" counts connections. A tie goes to the connection that's listed first, counting from the

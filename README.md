@@ -75,6 +75,11 @@ A blank name, strain or disease is an error too, even where no release uses it. 
 empty, or has nothing but spaces, no-break spaces (U+00A0), tabs, carriage returns and line feeds.
 Other text is never trimmed.
 
+Two reaches can't have names with the same words in the same order, where those five characters
+separate words. So a survey with both "Spring Creek" and "Spring Creek " is an error. Other near twins
+go unnoticed: names that differ in case, in spelling, in where a word ends or in some other invisible
+character are different reaches. Names are always matched and printed exactly as they're written.
+
 **The river**
 - `reaches`: each has a `name` and `conditions?`.
 - `connections`: water flows `from` one reach `to` another, past a `barrier?`. Channels may split,
@@ -149,8 +154,8 @@ whether the survey matches the real river.
 **Proved, of the survey and the plan:**
 - The river has just what the survey says. Each reach keeps its conditions, each population is in
   every reach that it lists and in no other, and each connection keeps its direction and its barrier.
-- A survey is refused exactly when it gives two reaches one name, uses a name that no reach has,
-  connects a reach to itself or has a population with no reaches.
+- A survey is refused exactly when two reaches' names have the same words in the same order, or it
+  uses a name that no reach has, connects a reach to itself or has a population with no reaches.
 - Each release has its own site, its own date and just the sources that the plan gives its lot,
   however deeply the mixes are nested.
 - A plan is never accepted if it gives two lots or mixes one name, has an empty mix, or has a mix or

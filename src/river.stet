@@ -1,7 +1,7 @@
 // A river system, built from the manager's survey of it.
 import json { Json }
 import ./conditions { Conditions, Population, Reach }
-import ./names { Name, words_in }
+import ./names { Name, split_into_words, words_in }
 import ./network { Barrier, Connection, Network, ReachId }
 
 // The river as the manager writes it, with reaches given by name. None of the lists has a default,
@@ -26,6 +26,7 @@ pub data SurveyedPopulation {
 
 pub type RiverError =
   | duplicate_reach(name: Text)
+  | twin_reaches(earlier: Text, later: Text)
   | unknown_reach(name: Text)
   | flows_into_itself(name: Text)
   | population_has_no_reach(name: Text)
@@ -34,6 +35,8 @@ RiverError is Shown {
   fn text(self) -> LogLine {
     match self {
       :duplicate_reach(name) => "two reaches are named {name}"
+      :twin_reaches(earlier, later) =>
+        "the reaches {earlier} and {later} have the same words in their names"
       :unknown_reach(name) => "no reach is named {name}"
       :flows_into_itself(name) => "the reach {name} is connected to itself"
       :population_has_no_reach(name) => "the population {name} has no reaches"
@@ -108,7 +111,7 @@ pub spec fn Survey.is_valid(self) -> Bool {
 
 pub spec fn Survey.has_distinct_reaches(self) -> Bool {
   every id, reach in @reaches {
-    every earlier in 0..id { @reaches[earlier].name != reach.name }
+    every earlier in 0..id { words_in(@reaches[earlier].name) != words_in(reach.name) }
   }
 }
 
@@ -158,12 +161,24 @@ fn Survey.ids_by_name(self) -> Map<Text, ReachId> {
   claim succeeds == @has_distinct_reaches()
   claim if succeeds { @is_indexed_by(result) }
 
-  var ids = Map<Text, ReachId>()
+  var ids = Map<Text, ReachId>(), ids_by_words = Map<List<List<Char>>, ReachId>()
   for id, reach in @reaches {
     invariant every name, earlier in ids { earlier < id and @reaches[earlier].name == name }
     invariant every earlier in 0..id { ids.get(@reaches[earlier].name) == earlier }
+    invariant every words, earlier in ids_by_words {
+      earlier < id and words_in(@reaches[earlier].name) == words
+    }
+
+    invariant every earlier in 0..id {
+      ids_by_words.get(split_into_words(@reaches[earlier].name)) == earlier
+    }
 
     if ids.has(reach.name) { fail RiverError.duplicate_reach(reach.name) }
+    first = ids_by_words.get_or_insert(split_into_words(reach.name), id)
+    if first != id {
+      fail RiverError.twin_reaches(@reaches[first].name, reach.name)
+    }
+
     ids[reach.name] = id
   }
 

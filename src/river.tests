@@ -36,6 +36,24 @@ test "a slip in a name is refused" {
   expect read_with(`["Top"]`, "[]") fails RiverError.population_has_no_reach("Natives")
 }
 
+fn river_of(names: [Name]) -> River {
+  reaches = names.map(name => SurveyedReach { name })
+  River.new(Survey { reaches, connections: [], populations: [] })
+}
+
+test "any blanks before, between or after the same words make a twin" {
+  blank = each(" ", "\u{a0}", "\t", "\r", "\n")
+  twin = each("{blank}Mill Pool", "Mill{blank}{blank}Pool", "Mill {blank}Pool", "Mill Pool{blank}")
+  expect river_of(["Mill Pool", "Lake", twin]) fails RiverError.twin_reaches("Mill Pool", twin)
+  expect river_of([twin, "Mill Pool"]) fails RiverError.twin_reaches(twin, "Mill Pool")
+}
+
+test "no other difference between names makes a twin" {
+  other =
+    each("MillPool", "Pool Mill", "Mil lPool", "mill Pool", "Mill\u{c}Pool", "Mill\u{202f}Pool")
+  expect river_of(["Mill Pool", other]).find(other) == 1
+}
+
 test "a misspelled field or word is refused" {
   word = each("populations", "conditions", "sterile_only", "barrier", "upstream", "blocked")
   expect read_with(word, "x{word}") fails json.Error { .. }
