@@ -1,4 +1,8 @@
-import ./river { RiverError }
+import sim
+import tasks
+import ./clearance { decide }
+import ./conditions { Conditions }
+import ./river { RiverError, Survey, SurveyedReach }
 import ./samples { day }
 
 const plan = `
@@ -101,4 +105,20 @@ test "a lot has to say whether it's fertile" {
 test "an impossible date or certificate is refused" {
   expect resolve_with("2027-04-15", "2027-02-30") fails json.Error { .. }
   expect resolve_with("2027-06-30", "2026-12-31") fails json.Error { .. }
+}
+
+test "a release gets no verdict from a survey that lists its reach somewhere else" {
+  sanctuary = SurveyedReach { name: "Sanctuary", conditions: Conditions { strains: [] } }
+  pond = SurveyedReach { name: "Pond" }
+  survey = Survey { reaches: [sanctuary, pond], connections: [], populations: [] }
+  river = River.new(survey)
+  release = Plan.from_json(plan.replace("Lake", "Sanctuary")).resolve(river).release(0)
+  expect decide(river, release).verdict == :refused
+
+  reordered = River.new(Survey { ..survey, reaches: [pond, sanctuary] })
+  sim.allow_panics(1)
+  expect tasks.isolated(() => decide(reordered, release)) fails tasks.StopReport {
+    reason: :panic,
+    ..,
+  }
 }
