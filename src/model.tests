@@ -2,6 +2,8 @@
 // names, as they're written in the files, and calls none of the library's functions.
 import json
 import random { Rng }
+import sim
+import tasks
 import time { Date }
 import ./clearance { Decision, Verdict, decide }
 import ./conditions { Breach, Conditions, Fault }
@@ -351,6 +353,42 @@ test "decisions match the model, and each kind comes up often" {
 test "decisions match the model, from any seed" (seed: u64) {
   var rng = random.new(seed)
   _ = compare_on_random_river(edit rng)
+}
+
+// Whether the call panics, which is how the library refuses a caller's mistake.
+fn panics(call: fn()) -> Bool {
+  sim.allow_panics(1)
+  tasks.isolated(() => call()) catch tasks.StopReport { reason: :panic, .. } { return true }
+  false
+}
+
+// The later survey has its own conditions and barriers, and may move, drop or rename any reach.
+test "with any later survey, a release gets its own reach's verdict or none" (seed: u64) {
+  var rng = random.new(seed)
+  plan = random_plan(edit rng)
+  proposal = plan.releases[0]
+  first_river = River.new(random_survey(edit rng))
+  release = plan.resolve(first_river).release(0)
+
+  var later = random_survey(edit rng)
+  later.reaches.swap(release.site, each(0..reach_names.size))
+  if each(false, true) {
+    later.reaches.truncate(rng.below(reach_names.size))
+    later.reaches.push(SurveyedReach { name: "{proposal.reach} lower" })
+    later = Survey { ..later, connections: [], populations: [] }
+  }
+
+  river = River.new(later)
+  if later.reaches.get(release.site)?.name == proposal.reach {
+    decision = decide(river, release)
+    expect_as_modeled(later, plan, proposal, decision)
+    expect describe_decision(river, release, decision) == expected_report(later, proposal, decision)
+  } else {
+    earlier = decide(first_river, release)
+    expect panics(() => _ = decide(river, release))
+    expect panics(() => _ = describe_decision(river, release, earlier))
+    expect panics(() => _ = describe_short_decision(river, release, earlier, 2))
+  }
 }
 
 fn model_needs(survey: Survey, plan: Plan, proposal: Proposal) -> List<Need> {
