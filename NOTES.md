@@ -33,6 +33,8 @@
 16. The count in a short decision is exactly the number of lines that were left out.
 17. No accepted survey has two reaches whose names have the same words in the same order. Words are
     separated by the characters that count as blank.
+18. A verdict is always about the reach that the release was made for. A river that doesn't have that
+    name at the release's position gives no verdict and no report.
 
 ## Other rules
 - A release is conditional only where a flood alone leads to a reach that objects. It isn't cleared

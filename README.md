@@ -128,8 +128,14 @@ Each name, strain and disease in a `Survey`, a `Plan` or a `Source` is a `Name`,
 isn't blank. Putting blank text there panics at once, so there's never a verdict on it. For text
 that comes from outside, call `Name.of(text)`, which returns none if it's blank.
 
-A reach's id is its position in the survey. So use a schedule, a release, a decision or a site only
-with the river that it came from, since another river would read its ids as other reaches.
+A reach's id is its position in the survey, so a release has its reach's name too. To make one by
+hand, write `Release { lot, site: river.find(name), site_name: name, date }`. It can be decided with any
+river that has that name at that position, even if barriers or conditions have been edited. With any
+other river, deciding or describing it panics. `release.fits(river)` tells you beforehand, and
+resolving the plan again gives releases that fit.
+
+A `Decision` and a `Site` have only ids. So use them only with the river that they came from, since
+another river would read their ids as other reaches.
 
 ## How long it takes
 Each release is searched by itself, so the time is mostly the number of releases times the reaches
@@ -231,7 +237,8 @@ the command prints every decision or period, in order.
 - The order of what's to clear, and that none of it repeats.
 - The words of every line that `sites` prints.
 
-**Checked at run time:** that a site and each connection name reaches of the river, that a mix has
+**Checked at run time:** that the river has a release's own reach at its position, whenever the release
+is decided or described. Also that a site and each connection name reaches of the river, that a mix has
 parts, that a window doesn't run backward, that a `LineLimit` is in range, and that a schedule has the
 release that's asked for. A caller of the library who breaks one of these gets a panic, where the
 command reports bad input. It's also checked that a lot which is released or looked up has a source.

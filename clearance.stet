@@ -73,7 +73,7 @@ pub type Need = needs.Need
 
 // Applies the conditions of every reach that the fish can get to, at normal level and in flood.
 pub fn decide(river: River, release: Release) -> Decision {
-  require release.site < river.reaches.size
+  require release.fits(river)
   claim result == decisions.decide(river, release)
 
   decisions.decide(river, release)
@@ -81,6 +81,7 @@ pub fn decide(river: River, release: Release) -> Decision {
 
 // Words a decision for a person to read.
 pub fn describe_decision(river: River, release: Release, decision: Decision) -> Text {
+  require release.fits(river)
   claim result == text_report.describe_decision(river, release, decision)
 
   text_report.describe_decision(river, release, decision)
@@ -93,6 +94,7 @@ pub fn describe_short_decision(
   decision: Decision,
   limit: LineLimit,
 ) -> Text {
+  require release.fits(river)
   claim result == text_report.describe_short_decision(river, release, decision, limit)
 
   text_report.describe_short_decision(river, release, decision, limit)

@@ -2,12 +2,20 @@
 import time { Date }
 import ./conditions { Breach, asks_anything, qualifies }
 import ./lots { Lot }
+import ./names { Name }
 import ./network { Level, ReachId, Step }
 import ./river { River }
 import ./screens { find_screens }
 import ./spread { Spread, Swim, is_path, no_reach_is_missed }
 
-pub data Release { lot: Frozen<Lot>, site: ReachId, date: Date }
+// `site` is a position, where an edited survey may have another reach. `site_name` says which one
+// is meant.
+pub data Release { lot: Frozen<Lot>, site: ReachId, site_name: Name, date: Date }
+
+// Whether the river has the release's own reach at the release's position.
+pub fn Release.fits(self, river: River) -> Bool {
+  @site < river.reaches.size and river.reaches[@site].name == @site_name
+}
 
 pub type Verdict =
   | allowed      // The lot qualifies for every reach that it can get to, even in a flood.
@@ -55,7 +63,7 @@ pub spec fn is_unrestricted(river: River, site: ReachId, level: Level) -> Bool {
 // Follows the river from the site, at normal level and then in flood, and asks each reach on the
 // way.
 pub fn decide(river: River, release: Release) -> Decision {
-  require release.site < river.reaches.size
+  require release.fits(river)
   claim (result.verdict is :allowed)
     == (is_harmless(river, release, :normal) and is_harmless(river, release, :flood))
   claim (result.verdict is :refused) == not is_harmless(river, release, :normal)
@@ -206,7 +214,7 @@ pub proof fn natives_are_never_hybridized(
   level: Level,
   swim: Swim,
 ) {
-  require release.site < river.reaches.size and decide(river, release).verdict is :allowed
+  require release.fits(river) and decide(river, release).verdict is :allowed
   require is_path(river.network, level, release.site, swim.steps, swim.end)
   claim every population in river.reaches[swim.end].populations {
     every source in release.lot.sources {

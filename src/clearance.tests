@@ -26,7 +26,7 @@ fn valley(falls: Str) -> River {
 
 fn release_into(river: River, site: Str, source: Source) -> Decision {
   lot = Frozen.of(Lot.of(source))
-  decide(river, Release { lot, site: river.find(site), date: day("2027-04-15") })
+  decide(river, Release { lot, site: river.find(site), site_name: site, date: day("2027-04-15") })
 }
 
 fn names_along(river: River, decision: Decision) -> List<Text> {
@@ -82,4 +82,12 @@ test "a release that meets with no conditions is decided by its site" {
   river = valley("passable")
   expect release_into(river, "Pond", fish("brown", :fertile))
     == Decision { verdict: :allowed, deciding_reach: river.find("Pond"), path: [], level: :normal }
+}
+
+test "a release that's made by hand fits just a river with that name at that position" {
+  river = valley("passable")
+  (site, site_name) = (each(0..=5), each("Lake", "Lake ", "Loch"))
+  lot = Frozen.of(Lot.of(fish("brown", :fertile)))
+  release = Release { lot, site, site_name, date: day("2027-04-15") }
+  expect release.fits(river) == (site == 3 and site_name == "Lake")
 }

@@ -60,6 +60,7 @@ pub spec fn Plan.proposes(self, proposal: Proposal, river: River, release: Relea
   @describes(proposal.lot, release.lot)
     and release.site < river.reaches.size
     and river.reaches[release.site].name == proposal.reach
+    and release.site_name == proposal.reach
     and release.date == proposal.date
 }
 
@@ -133,11 +134,12 @@ pub fn Schedule.size(self) -> Size {
 pub fn Schedule.release(self, index: Size) -> Release {
   require index < @size()
   claim @plan.describes(@plan.releases[index].lot, result.lot)
-  claim result.site == @sites[index] and result.date == @plan.releases[index].date
+  claim result.site == @sites[index] and result.site_name == @plan.releases[index].reach
+  claim result.date == @plan.releases[index].date
 
-  Proposal { lot: name, date, .. } = @plan.releases[index]
+  Proposal { lot: name, reach, date } = @plan.releases[index]
   lot = Lot.mix(name, @sources_of(name).map(source => Lot.of(source)))
-  Release { lot: Frozen.of(lot), site: @sites[index], date }
+  Release { lot: Frozen.of(lot), site: @sites[index], site_name: reach, date }
 }
 
 // The lot or the mix with this name, with its sources in the order of the plan's lots.

@@ -37,7 +37,7 @@ pub proof fn verdict_is_as_decided(
   period: Period,
   release: Release,
 ) {
-  require release.site < river.reaches.size and period.days.has(release.date)
+  require release.fits(river) and period.days.has(release.date)
   require find_sites(river, lot, window)[release.site].periods.has(period)
   require every source: Source { release.lot.sources.has(source) == lot.sources.has(source) }
   claim if decide(river, release) returns decision { period.outlook.verdict == decision.verdict }
@@ -83,7 +83,7 @@ pub proof fn to_clear_is_just_what_it_takes(
   retested: Release,
   gained: [Need],
 ) {
-  require retested.site < river.reaches.size and period.days.has(retested.date)
+  require retested.fits(river) and period.days.has(retested.date)
   require find_sites(river, lot, window)[retested.site].periods.has(period)
   require has_gained(retested.lot, lot, gained, retested.date)
 

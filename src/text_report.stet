@@ -12,6 +12,8 @@ import ./spread { Spread }
 pub type LineLimit = Int where 2 <= it <= 1000
 
 pub fn describe_decision(river: River, release: Release, decision: Decision) -> Text {
+  require release.fits(river)
+
   spec printed = result.parts('\n')
 
   // Nothing is left out, and no name adds a line. The last part is the empty one after the last
@@ -40,6 +42,8 @@ pub fn describe_short_decision(
   decision: Decision,
   limit: LineLimit,
 ) -> Text {
+  require release.fits(river)
+
   spec printed = result.parts('\n')
   spec left_out = lines_before_screens(decision) - limit
 

@@ -46,6 +46,22 @@ test "a decision can be kept short, within the limits that the command has" {
   expect library.LineLimit.of(each(1, 1001)) is none and library.LineLimit.of(1000) == 1000
 }
 
+test "a release gets no verdict and no report where its reach has moved" {
+  river = River.from_json(river_json)
+  release = Plan.from_json(plan_json).resolve(river).release(1)
+  pool = `{"name": "Mill Pool"}`
+  moved = River.from_json(river_json.replace(pool, pool + `, {"name": "Ditch"}`))
+  expect release.fits(river) and not release.fits(moved)
+
+  sim.allow_panics(1)
+  call = each("decide", "whole", "short")
+  expect tasks.isolated(() => match call {
+    "decide" => _ = decide(moved, release)
+    "whole" => _ = library.describe_decision(moved, release, decide(river, release))
+    else => _ = library.describe_short_decision(moved, release, decide(river, release), 2)
+  }) fails tasks.StopReport { reason: :panic, .. }
+}
+
 test "a lot's sites come as data and as text" {
   river = River.from_json(river_json)
   lot = Plan.from_json(plan_json).resolve(river).lot("RB-1")
@@ -79,7 +95,7 @@ test "a release can be made, decided and reported without JSON" {
   certificates = [library.Certificate { disease: "IPN", issued: date, expires: date }]
   source = library.Source { name: "A", strain: "brown", fertility: :fertile, certificates }
   lot = library.Lot.mix("Raceway", [library.Lot.of(source)])
-  release = library.Release { lot: Frozen.of(lot), site: river.find("Pool"), date }
+  release = library.Release { lot: Frozen.of(lot), site: river.find("Pool"), site_name: "Pool", date }
 
   decision = decide(river, release)
   expect decision.path == [library.Step { from: 1, to: 0, connection: 0, direction: :upstream }]
@@ -103,7 +119,8 @@ fn verdict_from(texts: [Str; 5]) -> Verdict {
   date = Date.parse("2027-04-15") else panic("it's a real date")
   certificates = [library.Certificate { disease: texts[3], issued: date, expires: date }]
   source = library.Source { name: "A", strain: texts[4], fertility: :fertile, certificates }
-  decide(river, library.Release { lot: Frozen.of(library.Lot.of(source)), site: 0, date }).verdict
+  lot = Frozen.of(library.Lot.of(source))
+  decide(river, library.Release { lot, site: 0, site_name: "Top", date }).verdict
 }
 
 test "without JSON, a blank strain or disease is a panic, and Name.of finds it first" {
