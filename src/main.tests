@@ -486,6 +486,72 @@ test "--lines never cuts a crossing to screen, or counts one as left out" with s
   })
 }
 
+// Checks RB-2 into Reservoir, with Mill Pool and Spring Creek joined by these connections.
+fn check_mill(connections: [Str], options: Str = "") -> CommandResult {
+  survey = `
+    {
+      "reaches": [{"name": "Reservoir"}, {"name": "Mill Pool"}, {"name": "Spring Creek"}],
+      "connections": [LIST],
+      "populations": [{"name": "Alder cutthroat", "strain": "cutthroat", "reaches": ["Spring Creek"]}]
+    }
+    `.replace("LIST", connections.join(", "))
+  run_on(survey, plan_of_releases([("RB-2", "Reservoir")]), "check {options}river plan")
+}
+
+const mill_race = `{"from": "Mill Pool", "to": "Reservoir"}`
+const mill_weir = `
+  {"from": "Spring Creek", "to": "Mill Pool", "barrier": {"name": "Mill Weir", "upstream": "flood_only"}}
+  `
+
+const mill_decision = """
+  CONDITIONAL: RB-2 into Reservoir on 2027-04-15
+    Deciding reach: Spring Creek, in a flood
+    Path: Reservoir
+      upstream to Mill Pool
+      upstream past Mill Weir (flood only) to Spring Creek
+    Not met: RB-2 is fertile and not of the native strain (protecting Alder cutthroat)
+
+  """
+
+test "two channels over one weir are told apart by their positions" with scenarios {
+  with_tool(() => {
+    expect check_mill([mill_race, mill_weir, mill_weir]) == CommandResult {
+      exit_code: 1,
+      stdout: mill_decision + """
+          Screen first: connection 2, from Mill Pool upstream past Mill Weir (flood only) to Spring Creek
+          Screen first: connection 3, from Mill Pool upstream past Mill Weir (flood only) to Spring Creek
+
+        """,
+    }
+  })
+}
+
+test "only the screens that would read alike have positions, with --lines too" with scenarios {
+  with_tool(() => {
+    sluice = mill_weir.replace("Mill Weir", "Side Sluice")
+    expect check_mill([mill_weir, mill_race, mill_weir, sluice], "--lines 2 ") == CommandResult {
+      exit_code: 1,
+      stdout: """
+        CONDITIONAL: RB-2 into Reservoir on 2027-04-15
+          Deciding reach: Spring Creek, in a flood
+          ... and 4 more lines
+          Screen first: connection 1, from Mill Pool upstream past Mill Weir (flood only) to Spring Creek
+          Screen first: connection 3, from Mill Pool upstream past Mill Weir (flood only) to Spring Creek
+          Screen first: from Mill Pool upstream past Side Sluice (flood only) to Spring Creek
+
+        """,
+    }
+  })
+}
+
+test "a screen has no position if the channel beside it needs none" with scenarios {
+  with_tool(() => {
+    screen = "  Screen first: from Mill Pool upstream past Mill Weir (flood only) to Spring Creek\n"
+    expect check_mill([mill_race, mill_weir.replace("flood_only", "blocked"), mill_weir])
+      == CommandResult { exit_code: 1, stdout: mill_decision + screen }
+  })
+}
+
 test "--lines changes no verdict, no order and no exit code" with scenarios {
   choices = [("RB-1", "Pool"), ("RB-2", "Ditch"), ("RB-2", "Pool")]
   plan = plan_of_releases([choices[each(0..3)], choices[each(0..3)]])
