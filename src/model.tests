@@ -264,13 +264,22 @@ fn expected_report(survey: Survey, proposal: Proposal, decision: Decision) -> Te
 
   lines.append(decision.breaches.map(breach_line))
   lines.append(decision.other_objectors.map(id => "  Also objecting: {names[id]}"))
-  for Step { from, to, connection, .. } in decision.screens {
-    way = crossing(survey.connections[connection], names[from])
-    lines.push("  Screen first: from {names[from]} {way} to {names[to]}")
+  ways = decision.screens.map(step => {
+    way = crossing(survey.connections[step.connection], names[step.from])
+    as_printed("from {names[step.from]} {way} to {names[step.to]}")
+  })
+
+  for at, way in ways {
+    position = "connection {decision.screens[at].connection + 1}, "
+    is_alike = ways.count(other => other == way) > 1
+    lines.push("  Screen first: " + (if is_alike { position } else { "" }) + way)
   }
 
-  lines.join("\n") + "\n"
+  lines.map(as_printed).join("\n") + "\n"
 }
+
+// These are the only control characters in the names that are drawn here.
+fn as_printed(text: Str) -> Text { text.replace("\u{1}", "\u{fffd}").replace("\t", "\u{fffd}") }
 
 // What should be printed in place of a whole report, when it's limited to so many lines.
 fn expected_short_report(whole: Str, limit: Int) -> Text {
@@ -353,6 +362,46 @@ test "decisions match the model, and each kind comes up often" {
 test "decisions match the model, from any seed" (seed: u64) {
   var rng = random.new(seed)
   _ = compare_on_random_river(edit rng)
+}
+
+// Names that are printed alike, and names that run together with the words around them.
+const lookalikes: List<Name> = ["x", "x\u{1}", "x\t1", "x\u{1}1", "x (flood only) to x"]
+
+// Each reach but the site is closed, and only a flood opens any of the weirs that lead to them.
+fn survey_of_lookalikes(edit rng: Rng) -> Survey {
+  closed = lookalikes.map(name => SurveyedReach { name, conditions: Conditions { strains: [] } })
+  connections = List.filled_by(1 + rng.below(15), _ => SurveyedConnection {
+    from: pick(edit rng, lookalikes),
+    to: "site",
+    barrier: Barrier { name: pick(edit rng, lookalikes), upstream: :flood_only },
+  })
+
+  Survey { reaches: closed + [SurveyedReach { name: "site" }], connections, populations: [] }
+}
+
+test "no two screens are printed alike, whatever their reaches and barriers are called" {
+  var rng = random.new(1), numbered = 0, plain = 0
+  for _ in 0..500 {
+    survey = survey_of_lookalikes(edit rng)
+    proposal = Proposal { lot: "lot 1", reach: "site", date: dates[0] }
+    river = River.new(survey)
+    release = Plan { ..random_plan(edit rng), releases: [proposal] }.resolve(river).release(0)
+    decision = decide(river, release)
+    whole = describe_decision(river, release, decision)
+
+    screens = whole.lines().filter(line => line.starts_with("  Screen first: "))
+    expect Set.of(screens.map(line => copy line)).size == survey.connections.size
+    expect whole == expected_report(survey, proposal, decision)
+    for limit in 2..=whole.lines().size {
+      expect describe_short_decision(river, release, decision, limit)
+        == expected_short_report(whole, limit)
+    }
+
+    numbered += whole.count("Screen first: connection")
+    plain += whole.count("Screen first: from")
+  }
+
+  expect numbered >= 500 and plain >= 500
 }
 
 // Whether the call panics, which is how the library refuses a caller's mistake.
