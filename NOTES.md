@@ -35,6 +35,7 @@
     separated by the characters that count as blank.
 18. A verdict is always about the reach that the release was made for. A river that doesn't have that
     name at the release's position gives no verdict and no report.
+19. No two "Screen first" lines of a decision are printed alike.
 
 ## Other rules
 - A release is conditional only where a flood alone leads to a reach that objects. It isn't cleared
@@ -59,6 +60,8 @@
 - `sites` tells periods and "To clear" lines apart by the real names in them. Two names that differ
   only in control characters are printed alike, but are still two names.
 - For a river with no reaches, `sites` prints only its last line, with "0 of 0", and exits with 1.
+- "Screen first" lines are alike if they're printed as the same bytes. So names that differ only in
+  control characters are alike, and barriers' names that differ in their spaces aren't.
 - In a short decision, "Screen first" lines that are past the first N come after the count, and
   aren't counted as left out. If nothing else is past the first N, the decision is printed whole.
 - The count of lines that were left out has no commas, as in "... and 1200 more lines".

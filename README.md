@@ -27,8 +27,13 @@ to. It's a library, with a small command that drives it.
       Not met: RB-2 is fertile and not of the native strain (protecting Alder cutthroat)
       Screen first: from Mill Pool upstream past Mill Weir (flood only) to Spring Creek
 
-It exits with 0 if every release is allowed, 1 if any isn't, 2 for bad input and 3 if output was lost.
-A plan with no releases is bad input, though the library accepts it and gives an empty schedule.
+If some of a decision's "Screen first" lines would be printed alike, as for two channels over one
+weir, each of those gives its connection's position in the survey, counting from 1:
+
+      Screen first: connection 3, from Mill Pool upstream past Mill Weir (flood only) to Spring Creek
+
+`check` exits with 0 if every release is allowed, 1 if any isn't, 2 for bad input and 3 if output was
+lost. A plan with no releases is bad input, though the library accepts it and gives an empty schedule.
 `--help` decides nothing and exits with 0, or with 3 if the help was lost.
 
 `check --lines N` keeps each decision short. N is from 2 through 1000, and the option may come before
@@ -231,6 +236,9 @@ the command prints every decision or period, in order.
 - How a tie for the nearest reach or the shortest path is broken, and that every screen is needed.
 - Which breaches and other objectors are listed.
 - The words of every line that `check` and `waters` print, and of a short decision at each length.
+
+**Only tested,** against the same model, on 500 rivers whose names are easy to confuse:
+- That no two "Screen first" lines of a decision are printed alike, and which of them give a position.
 
 **Only tested,** against the same model, a day at a time, on over 1,000 random rivers and plans:
 - That a period's deciding reach is the nearest, with ties broken as `check` breaks them.

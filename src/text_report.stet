@@ -24,8 +24,8 @@ pub fn describe_decision(river: River, release: Release, decision: Decision) -> 
       + decision.breaches.size
       + decision.other_objectors.size
       + decision.screens.size
-  claim every screen in decision.screens {
-    printed.has(printf.replace_control_chars(screen_line(river, screen)))
+  claim every line in screen_lines(river, decision.screens) {
+    printed.has(printf.replace_control_chars(line))
   }
 
   // This lets a proof compare the short text with this one.
@@ -60,8 +60,8 @@ pub fn describe_short_decision(
   }
 
   // Whoever has only this text still knows of every crossing to screen.
-  claim every screen in decision.screens {
-    printed.has(printf.replace_control_chars(screen_line(river, screen)))
+  claim every line in screen_lines(river, decision.screens) {
+    printed.has(printf.replace_control_chars(line))
   }
 
   lines = decision_lines(river, release, decision)
@@ -69,7 +69,7 @@ pub fn describe_short_decision(
   if first_screen <= limit { return join_lines(lines) }
 
   short = lines[..limit] + [left_out_line(first_screen - limit)] + lines[first_screen..]
-  prove every at, screen in decision.screens { short[limit + 1 + at] == screen_line(river, screen) }
+  prove every at, line in screen_lines(river, decision.screens) { short[limit + 1 + at] == line }
   join_lines(short)
 }
 
@@ -86,8 +86,8 @@ fn decision_lines(river: River, release: Release, decision: Decision) -> List<Te
 
   // The screens come last.
   claim result.size == first_screen + decision.screens.size
-  claim every at, screen in decision.screens {
-    result[first_screen + at] == screen_line(river, screen)
+  claim every at, line in screen_lines(river, decision.screens) {
+    result[first_screen + at] == line
   }
 
   verdict = decision.verdict.name.upper_ascii()
@@ -101,7 +101,7 @@ fn decision_lines(river: River, release: Release, decision: Decision) -> List<Te
   for step in decision.path { lines.push("    {describe_step(river, step)}") }
   for breach in decision.breaches { lines.push("  Not met: {describe_breach(breach)}") }
   for id in decision.other_objectors { lines.push("  Also objecting: {river.name_of(id)}") }
-  for step in decision.screens { lines.push(screen_line(river, step)) }
+  lines.append(screen_lines(river, decision.screens))
 
   lines
 }
@@ -177,8 +177,38 @@ table describe_level(level: Level) -> Str {
   :flood  => "in a flood"
 }
 
+// A line for each screen. Those that would be printed alike give their connections' positions, or a
+// crew could take one for a repeat. Even lines with different names can be printed alike.
+fn screen_lines(river: River, screens: [Step]) -> List<Text> {
+  claim result.size == screens.size
+  claim every at, screen in screens {
+    result[at] == screen_line(river, screen) or result[at] == numbered_screen_line(river, screen)
+  }
+
+  printed = screens.map(step => printf.replace_control_chars(screen_line(river, step)))
+  var counts = Map<Text, Int>()
+  for line in printed { counts.increment(line) }
+
+  List.filled_by(screens.size, at => {
+    is_unique = counts.get(printed[at]) == 1
+    if is_unique {
+      screen_line(river, screens[at])
+    } else {
+      numbered_screen_line(river, screens[at])
+    }
+  })
+}
+
 fn screen_line(river: River, step: Step) -> Text {
-  "  Screen first: from {river.name_of(step.from)} {describe_step(river, step)}"
+  "  Screen first: {describe_screen(river, step)}"
+}
+
+fn numbered_screen_line(river: River, step: Step) -> Text {
+  "  Screen first: connection {step.connection + 1}, {describe_screen(river, step)}"
+}
+
+fn describe_screen(river: River, step: Step) -> Text {
+  "from {river.name_of(step.from)} {describe_step(river, step)}"
 }
 
 fn describe_step(river: River, step: Step) -> Text {
