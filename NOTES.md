@@ -1,10 +1,7 @@
 # Notes
 
 ## Open questions about the spec
-- Should `--lines` be able to cut "Screen first" lines? Its ticket says to print just the first N
-  lines, but rule 9 says that every crossing is listed, and the ticket doesn't mention that rule. A
-  slip with only some of the crossings could get fish released with one still open. So they're all
-  kept, and a short conditional decision can be longer than N + 1 lines.
+None.
 
 ## Rules that must always hold
 1. No release is allowed if its fish could get to a reach whose conditions they don't meet, at
