@@ -1,3 +1,5 @@
+import sim
+import tasks
 import ./samples { certified, day, fish }
 
 test "a certificate covers its first and last days, and only its own disease" {
@@ -27,4 +29,17 @@ test "sources that share only a name are both kept" {
   sterile = fish("rainbow", :sterile)
   fertile = Source { ..sterile, fertility: :fertile }
   expect Lot.mix("both", [Lot.of(sterile), Lot.of(fertile)]).sources.size == 2
+}
+
+test "a mix can't have a rainbow and a brown lot with one name" {
+  parts = ["rainbow", "brown"].map(strain => Lot.of(Source { ..fish(strain, :sterile), name: "A" }))
+  sim.allow_panics(1)
+  expect tasks.isolated(() => Lot.mix("both", parts)) fails tasks.StopReport { reason: :panic, .. }
+}
+
+test "a mix can't have a blank name" {
+  name: Str = each("", " \t\r\n", "\u{a0}")
+  parts = [Lot.of(fish("rainbow", :sterile))]
+  sim.allow_panics(1)
+  expect tasks.isolated(() => Lot.mix(name, parts)) fails tasks.StopReport { reason: :panic, .. }
 }
