@@ -20,6 +20,12 @@ pub data Source is Json {
 // Fish that are released together. A lot with no sources would pass every test, so there's none.
 pub type Lot { pub readonly name: Text, pub readonly sources: Set<Source> }
   claim not @sources.is_empty()
+  // A report gives just a source's name, so that has to say which fish are meant.
+  claim every one in @sources {
+    every other in @sources {
+      if one.name == other.name { one == other }
+    }
+  }
 
 pub fn Lot.of(take source: Source) -> Lot {
   claim every other: Source { result.sources.has(other) == (other == old source) }

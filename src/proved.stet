@@ -5,7 +5,7 @@ part proofs/names
 import time { Date }
 import ./clearance { Decision, Release, decide, does_harm, is_harmless }
 import ./conditions { Conditions, meets }
-import ./lots { Source }
+import ./lots { Lot, Source }
 import ./network { Level, Passage, ReachId, Step }
 import ./plan { Plan, Proposal }
 import ./river { River, Survey }
@@ -140,6 +140,11 @@ pub proof fn no_blank_gets_a_verdict(river: River, release: Release) {
       is_filled(natives.strain) and has_no_blank(natives.conditions)
     }
   }
+}
+
+// Every report can say which lot it's about, however the lot was made.
+pub proof fn no_lot_is_nameless(lot: Lot) {
+  claim is_filled(lot.name) and every source in lot.sources { is_filled(source.name) }
 }
 
 // The reported path leads from the proposed site to the deciding reach, by surveyed connections.
