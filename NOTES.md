@@ -51,7 +51,9 @@ None.
   release site.
 - Two populations may share a name. A population or a required disease that's listed twice gives
   the same "Not met" line twice.
-- Lots and mixes can't share a name, and a mix can't be empty or contain itself.
+- In a plan, lots and mixes can't share a name, and a mix can't be empty or contain itself.
+- In `Lot.mix`, two sources with one name are different unless all their fields are equal, down to the
+  order of their certificates. A mix that's made there may have the name of one of its parts.
 - Certificates are judged on the day of the release, however long the fish would take to travel.
 - Each release is decided by itself. Any error in the files stops the run before it decides any.
 - `sites` tells periods and "To clear" lines apart by the real names in them. Two names that differ

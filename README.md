@@ -133,6 +133,9 @@ Each name, strain and disease in a `Survey`, a `Plan` or a `Source` is a `Name`,
 isn't blank. Putting blank text there panics at once, so there's never a verdict on it. For text
 that comes from outside, call `Name.of(text)`, which returns none if it's blank.
 
+`Lot.mix` panics if its name is blank, if it has no parts, or if two different sources have one name
+at any depth. A source that several parts share is kept once.
+
 A reach's id is its position in the survey, so a release has its reach's name too. To make one by
 hand, write `Release { lot, site: river.find(name), site_name: name, date }`. It can be decided with any
 river that has that name at that position, even if barriers or conditions have been edited. With any
@@ -247,11 +250,11 @@ the command prints every decision or period, in order.
 
 **Checked at run time:** that the river has a release's own reach at its position, whenever the release
 is decided or described. Also that a site and each connection name reaches of the river, that a mix has
-parts, that a window doesn't run backward, that a `LineLimit` is in range, and that a schedule has the
+parts, that no two of its sources have one name, that a window doesn't run backward, that a `LineLimit` is in range, and that a schedule has the
 release that's asked for. A caller of the library who breaks one of these gets a panic, where the
 command reports bad input. It's also checked that a lot which is released or looked up has a source.
 So even if a mix that contains itself went unnoticed, it would keep all its sources, or cause a panic
 if it had none.
 
 Each `Name` is checked for being blank when it's made. Given that check, it's proved that no strain
-or disease in any river or release is blank, with or without JSON.
+or disease in any river or release is blank, and no lot's name, with or without JSON.

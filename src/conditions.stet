@@ -162,8 +162,9 @@ fn Conditions.faults(self, source: Source, date: Date) -> List<Fault> {
 // Mixing neither hides a source that a reach would refuse, nor spoils a lot that it would take.
 pub proof fn mix_qualifies_as_its_parts_do(name: Str, parts: [Lot], reach: Reach, date: Date) {
   require not parts.is_empty()
-  claim qualifies(Lot.mix(name, parts), reach, date)
-    == every part in parts { qualifies(part, reach, date) }
+  claim if Lot.mix(name, parts) returns mix {
+    qualifies(mix, reach, date) == every part in parts { qualifies(part, reach, date) }
+  }
 }
 
 // A reach can only object to a source's strain, its fertility or a certificate that it lacks.

@@ -18,14 +18,18 @@ pub data Source is Json {
 }
 
 // Fish that are released together. A lot with no sources would pass every test, so there's none.
-pub type Lot { pub readonly name: Text, pub readonly sources: Set<Source> }
+pub type Lot { pub readonly name: Name, pub readonly sources: Set<Source> }
   claim not @sources.is_empty()
   // A report gives just a source's name, so that has to say which fish are meant.
-  claim every one in @sources {
-    every other in @sources {
+  claim have_own_names(@sources)
+
+spec fn have_own_names(sources: Set<Source>) -> Bool {
+  every one in sources {
+    every other in sources {
       if one.name == other.name { one == other }
     }
   }
+}
 
 pub fn Lot.of(take source: Source) -> Lot {
   claim every other: Source { result.sources.has(other) == (other == old source) }
@@ -34,15 +38,32 @@ pub fn Lot.of(take source: Source) -> Lot {
 }
 
 // The parts may be mixes themselves. A source that several of them share is kept once.
+// It panics if the name is blank, or if two different sources have one name.
 pub fn Lot.mix(name: Str, parts: [Lot]) -> Lot {
   require not parts.is_empty()
+  claim result.name == name
   claim every source: Source {
     result.sources.has(source) == any part in parts { part.sources.has(source) }
   }
 
   var sources = Set<Source>()
   for part in parts { sources.add_all(part.sources) }
+  if repeated_name(sources) is some(repeated) {
+    panic("two different sources are named {repeated}")
+  }
+
   Lot { name, sources }
+}
+
+fn repeated_name(sources: Set<Source>) -> Name? {
+  claim (result is none) == have_own_names(sources)
+
+  var names = Set<Name>()
+  for source in sources {
+    if not names.add(source.name) { return source.name }
+  }
+
+  none
 }
 
 pub spec fn Source.holds(self, disease: Str, date: Date) -> Bool {

@@ -25,10 +25,23 @@ test "a mix of mixes has each source once" {
   expect Lot.mix("all", [left, right]).sources.keys() == [a, b, c]
 }
 
-test "sources that share only a name are both kept" {
+test "sources with one name are refused, however they differ and however deep they are" {
   sterile = fish("rainbow", :sterile)
-  fertile = Source { ..sterile, fertility: :fertile }
-  expect Lot.mix("both", [Lot.of(sterile), Lot.of(fertile)]).sources.size == 2
+  other = each(
+    Source { ..sterile, fertility: :fertile },
+    certified(sterile, "IPN", "2027-03-01", "2027-03-31"),
+  )
+
+  var lot = Lot.of(sterile)
+  for depth in 0..each(0..3) {
+    lot = Lot.mix("inner", [Lot.of(fish("{depth}", :sterile)), lot])
+  }
+
+  sim.allow_panics(1)
+  expect tasks.isolated(() => Lot.mix("both", [lot, Lot.of(other)])) fails tasks.StopReport {
+    reason: :panic,
+    ..,
+  }
 }
 
 test "a mix can't have a rainbow and a brown lot with one name" {

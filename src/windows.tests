@@ -7,7 +7,8 @@ fn lot_certified(issued: Str, expires: Str) -> Lot {
 }
 
 test "a window is divided where any source's certificate starts or stops counting" {
-  parts = [lot_certified("2028-02-01", "2028-02-28"), lot_certified("2027-01-01", "2028-02-29")]
+  brown = certified(fish("brown", :sterile), "IPN", "2027-01-01", "2028-02-29")
+  parts = [lot_certified("2028-02-01", "2028-02-28"), Lot.of(brown)]
   expect window("2028-01-15", "2028-03-15").steady_parts(Lot.mix("Truck", parts)) == [
     window("2028-01-15", "2028-01-31"),
     window("2028-02-01", "2028-02-28"),
