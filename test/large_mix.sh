@@ -1,0 +1,65 @@
+#!/bin/sh
+# Runs large mixes on a branching river of 100,000 reaches with no barriers. Each run takes a few
+# seconds, and would take minutes if every reach looked at every source's certificates.
+set -eu
+
+six='{"certificates": ["d0", "d1", "d2", "d3", "d4", "d5"]}'
+
+# Writes a river with cutthroat in its last reach. The argument is the conditions of every reach.
+write_river() {
+  awk -v own="$1" 'BEGIN {
+    n = 100000
+    printf "{\"reaches\": ["
+    for (i = 0; i < n; i++) printf "%s\n{\"name\": \"r%d\", \"conditions\": %s}", (i ? "," : ""), i, own
+    printf "],\n\"connections\": ["
+    for (i = 1; i < n; i++) {
+      printf "%s\n{\"from\": \"r%d\", \"to\": \"r%d\"}", (i > 1 ? "," : ""), i, int((i - 1) / 2)
+    }
+    printf "],\n\"populations\": ["
+    print "{\"name\": \"Natives\", \"strain\": \"cutthroat\", \"reaches\": [\"r99999\"]}]}"
+  }' > river.json
+}
+
+# Writes a plan whose mix M has this many lots of fertile rainbows. Each has six year-long
+# certificates, issued on scattered days of 2027. None of those is later than December 28.
+write_plan() {
+  awk -v lots="$1" 'BEGIN {
+    printf "{\"lots\": ["
+    for (i = 0; i < lots; i++) {
+      printf "%s\n{\"name\": \"L%d\", \"strain\": \"rainbow\", ", (i ? "," : ""), i
+      printf "\"fertility\": \"fertile\", \"certificates\": ["
+      for (d = 0; d < 6; d++) {
+        at = (i * 6 + d) * 101 % 336
+        day = sprintf("%02d-%02d", 1 + int(at / 28), 1 + at % 28)
+        printf "%s{\"disease\": \"d%d\", ", (d ? ", " : ""), d
+        printf "\"issued\": \"2027-%s\", \"expires\": \"2028-%s\"}", day, day
+      }
+      printf "]}"
+    }
+    printf "],\n\"mixes\": [{\"name\": \"M\", \"of\": ["
+    for (i = 0; i < lots; i++) printf "%s\"L%d\"", (i ? ", " : ""), i
+    print "]}],\n\"releases\": []}"
+  }' > plan.json
+}
+
+# Runs the command, which has to refuse the mix in good time.
+expect_refusal() {
+  code=0
+  timeout 30 "$PROGRAM" "$@" > out || code=$?
+  [ "$code" != 124 ] || { echo "$*: it took more than 30 seconds"; exit 1; }
+  [ "$code" = 1 ] || { echo "$*: expected exit code 1, but got $code"; exit 1; }
+}
+
+expect_count() {
+  count=$(grep -c -- "$2" out || true)
+  [ "$count" = "$1" ] || { echo "expected $1 lines that match '$2', but got $count"; exit 1; }
+}
+
+# Each site objects until the last certificate is issued, and after that only the cutthroat do.
+write_river "$six"
+write_plan 60
+expect_refusal sites river.json plan.json M 2027-01-01 2027-12-31
+expect_count 199999 '^REFUSED: M '
+expect_count 99999 ' from 2027-01-01 through 2027-12-27$'
+expect_count 100000 '^  Deciding reach: r99999, at normal level$'
+expect_count 0 '^  To clear'
