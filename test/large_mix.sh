@@ -5,9 +5,10 @@ set -eu
 
 six='{"certificates": ["d0", "d1", "d2", "d3", "d4", "d5"]}'
 
-# Writes a river with cutthroat in its last reach. The argument is the conditions of every reach.
+# Writes a river with cutthroat in its last reach. The arguments are the conditions of every reach,
+# and if there's a second, those of some native rainbows that live in them all.
 write_river() {
-  awk -v own="$1" 'BEGIN {
+  awk -v own="$1" -v natives="${2-}" 'BEGIN {
     n = 100000
     printf "{\"reaches\": ["
     for (i = 0; i < n; i++) printf "%s\n{\"name\": \"r%d\", \"conditions\": %s}", (i ? "," : ""), i, own
@@ -16,12 +17,19 @@ write_river() {
       printf "%s\n{\"from\": \"r%d\", \"to\": \"r%d\"}", (i > 1 ? "," : ""), i, int((i - 1) / 2)
     }
     printf "],\n\"populations\": ["
+    if (natives) {
+      printf "{\"name\": \"Redband\", \"strain\": \"rainbow\", \"conditions\": %s, ", natives
+      printf "\"reaches\": ["
+      for (i = 0; i < n; i++) printf "%s\"r%d\"", (i ? ", " : ""), i
+      print "]},"
+    }
     print "{\"name\": \"Natives\", \"strain\": \"cutthroat\", \"reaches\": [\"r99999\"]}]}"
   }' > river.json
 }
 
 # Writes a plan whose mix M has this many lots of fertile rainbows. Each has six year-long
-# certificates, issued on scattered days of 2027. None of those is later than December 28.
+# certificates, issued on scattered days of 2027. None of those is later than December 28. The mix
+# has 20 releases, on the year's last day.
 write_plan() {
   awk -v lots="$1" 'BEGIN {
     printf "{\"lots\": ["
@@ -38,7 +46,11 @@ write_plan() {
     }
     printf "],\n\"mixes\": [{\"name\": \"M\", \"of\": ["
     for (i = 0; i < lots; i++) printf "%s\"L%d\"", (i ? ", " : ""), i
-    print "]}],\n\"releases\": []}"
+    printf "]}],\n\"releases\": ["
+    for (i = 0; i < 20; i++) {
+      printf "%s\n{\"lot\": \"M\", \"reach\": \"r%d\", \"date\": \"2027-12-31\"}", (i ? "," : ""), i
+    }
+    print "]}"
   }' > plan.json
 }
 
@@ -63,3 +75,22 @@ expect_count 199999 '^REFUSED: M '
 expect_count 99999 ' from 2027-01-01 through 2027-12-27$'
 expect_count 100000 '^  Deciding reach: r99999, at normal level$'
 expect_count 0 '^  To clear'
+
+# Ten times the lots are no trouble either, whoever asks for the certificates, and whether the mix
+# lacks them or has them. Some certificate starts or ends on nearly every day of each window.
+write_plan 600
+for asker in reach population; do
+  if [ "$asker" = reach ]; then write_river "$six"; else write_river '{}' "$six"; fi
+
+  expect_refusal sites river.json plan.json M 2027-01-01 2027-01-31
+  expect_count 100000 '^REFUSED: M .* from 2027-01-01 through 2027-01-31$'
+  expect_count 1 '^  Deciding reach: r99999,'
+
+  expect_refusal sites river.json plan.json M 2027-12-01 2027-12-31
+  expect_count 99999 '^REFUSED: M .* from 2027-12-28 through 2027-12-31$'
+  expect_count 100000 '^  Deciding reach: r99999,'
+
+  expect_refusal check river.json plan.json --lines 2
+  expect_count 20 '^REFUSED: M '
+  expect_count 20 '^  Deciding reach: r99999,'
+done
