@@ -148,7 +148,8 @@ another river would read their ids as other reaches.
 ## How long it takes
 Each release is searched by itself, so the time is mostly the number of releases times the reaches
 and connections that their fish can get to. Each release also pays a little for every other reach in
-the river, and more if its lot has many sources or mixes, or the reaches have many conditions.
+the river, and more if its lot has many sources or mixes, or the reaches have many conditions. Each
+reach that the fish get to looks at the strain and fertility of every source.
 
 With 100,000 reaches and 200 releases, it took about 0.2 seconds where barriers kept each release to
 a few reaches. On branching rivers with no barriers, where every release gets to every reach, it took
@@ -159,6 +160,14 @@ being certified for a disease. So the time is mostly the number of those days ti
 river, plus the size of the report. The window's length alone costs nothing. With 100,000 reaches,
 no barriers and six certificates that divide a year into 13 periods, it took 1 to 2 seconds and
 under 250 MB, and the report was 350 MB.
+
+A mix takes longer mainly because it has more of those days, though there's never more than one search
+a day. Each reach looks at the sources' strains and fertility just at the start, and on each of those
+days the certificates are read once for the whole river. On 100,000 reaches that each require six
+certificates, a year took 3 seconds for a mix of 60 lots and 6 for one of 1,000, where each lot had six
+certificates issued on scattered days and every site was refused throughout. Where certificates could
+clear a mix, each of those days also costs as much as the sites' "To clear" lines, even if they
+haven't changed. With 60 such lines for every site, that year took 8 seconds.
 
 ## How far you can trust it
 The proofs are about the answers that the program gives, so they don't rule out a panic or a hang.

@@ -1,6 +1,6 @@
 // Decides whether a lot may be released into a reach.
 import time { Date }
-import ./conditions { Breach, asks_anything, qualifies }
+import ./conditions { Breach, asks_anything, lots_take_just_certificates, qualifies }
 import ./lots { Lot }
 import ./names { Name }
 import ./network { Level, ReachId, Step }
@@ -142,7 +142,12 @@ fn find_objectors(river: River, release: Release, spread: Spread) -> List<ReachI
 
   claim result.is_empty() == is_harmless(river, release, spread.level)
 
-  objectors = spread.reaches.filter(id => not breaches_at(river, release, id).is_empty())
+  certified = release.lot.certified_diseases(release.date)
+  objectors = spread.reaches.filter(id => {
+    river.reaches[id].bars_any(release.lot) or not river.reaches[id].requires_only(certified)
+  })
+
+  proof lots_take_just_certificates(release.lot, river.reaches, release.date)
 
   prove every swim: Swim {
     if does_harm(river, release, spread.level, swim) {
@@ -157,10 +162,6 @@ fn find_objectors(river: River, release: Release, spread: Spread) -> List<ReachI
   }
 
   objectors
-}
-
-fn breaches_at(river: River, release: Release, id: ReachId) -> List<Breach> {
-  river.reaches[id].breaches(release.lot, release.date)
 }
 
 fn nearest_with_conditions(river: River, spread: Spread) -> ReachId? {
@@ -197,7 +198,7 @@ fn refuse(river: River, release: Release, spread: Spread, objectors: [ReachId]) 
     deciding_reach: nearest,
     path: spread.path_to(nearest),
     level: spread.level,
-    breaches: breaches_at(river, release, nearest),
+    breaches: river.reaches[nearest].breaches(release.lot, release.date),
     other_objectors: copy objectors[1..],
   }
 }

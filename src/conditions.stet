@@ -110,13 +110,29 @@ pub fn Reach.has_conditions(self) -> Bool {
   @conditions != Conditions {} or not @populations.is_empty()
 }
 
-// Whether the reach objects to the source's strain or fertility, which no certificate can mend.
-pub fn Reach.bars(self, source: Source) -> Bool {
+// Whether the reach objects to any source's strain or fertility, which no certificate can mend.
+pub fn Reach.bars_any(self, lot: Lot) -> Bool {
+  claim result == any source in lot.sources { is_barred_from(source, self) }
+
+  lot.sources.any(source => @bars(source))
+}
+
+fn Reach.bars(self, source: Source) -> Bool {
   claim result == is_barred_from(source, self)
 
   @conditions.bars(source) or @populations.any(population => {
     population.conditions.bars(source) or population.could_interbreed(source)
   })
+}
+
+// Whether the reach and its populations ask about no diseases but these.
+pub fn Reach.requires_only(self, diseases: Set<Name>) -> Bool {
+  claim result == every disease: Name {
+    if is_required_in(disease, self) { diseases.has(disease) }
+  }
+
+  @conditions.requires_only(diseases)
+    and @populations.all(population => population.conditions.requires_only(diseases))
 }
 
 // The diseases that the reach or any of its populations asks about. Some may be listed twice.
@@ -137,6 +153,10 @@ fn Population.could_interbreed(self, source: Source) -> Bool {
 }
 
 fn Conditions.bars(self, source: Source) -> Bool { @bars_strain(source) or @bars_fertility(source) }
+
+fn Conditions.requires_only(self, diseases: Set<Name>) -> Bool {
+  @certificates.all(disease => diseases.has(disease))
+}
 
 fn Conditions.bars_strain(self, source: Source) -> Bool {
   @strains is some(permitted) and not permitted.has(source.strain)
@@ -173,4 +193,23 @@ pub proof fn welcome_takes_just_certificates(source: Source, reach: Reach, date:
     == (not is_barred_from(source, reach) and every disease: Name {
       if is_required_in(disease, reach) { source.holds(disease, date) }
     })
+}
+
+// So a reach needn't look at each source's certificates, given the diseases that they all cover.
+pub proof fn lots_take_just_certificates(lot: Lot, reaches: [Reach], date: Date) {
+  claim every reach in reaches {
+    qualifies(lot, reach, date)
+      == (not reach.bars_any(lot) and reach.requires_only(lot.certified_diseases(date)))
+  }
+
+  prove every reach in reaches {
+    every source in lot.sources {
+      is_welcome(source, reach, date)
+        == (not is_barred_from(source, reach) and every disease: Name {
+          if is_required_in(disease, reach) { source.holds(disease, date) }
+        })
+    }
+  } by {
+    welcome_takes_just_certificates(source, reach, date)
+  }
 }

@@ -78,4 +78,28 @@ pub fn Source.is_certified(self, disease: Str, date: Date) -> Bool {
   @certificates.any(each => each.disease == disease and each.counts_on(date))
 }
 
+// The diseases that every source is certified free of on that date.
+pub fn Lot.certified_diseases(self, date: Date) -> Set<Name> {
+  claim every disease: Name {
+    result.has(disease) == every source in @sources { source.holds(disease, date) }
+  }
+
+  var diseases = @sources.key_at(0).certified_diseases(date)
+  for at in 1..@sources.size {
+    invariant every disease: Name {
+      diseases.has(disease) == every done in 0..at { @sources.key_at(done).holds(disease, date) }
+    }
+
+    diseases.retain_all(@sources.key_at(at).certified_diseases(date))
+  }
+
+  diseases
+}
+
+fn Source.certified_diseases(self, date: Date) -> Set<Name> {
+  claim every disease: Name { result.has(disease) == @holds(disease, date) }
+
+  Set.of(@certificates.filter(held => held.counts_on(date)).map(held => held.disease))
+}
+
 pub fn Certificate.counts_on(self, date: Date) -> Bool { @issued <= date <= @expires }

@@ -16,6 +16,15 @@ test "a renewal counts, but not for the gap before it" {
   expect not source.is_certified("IPN", day("2027-04-15"))
 }
 
+test "a mix is certified for just the diseases that all its sources are, on that day" {
+  rainbow = certified(fish("rainbow", :fertile), "IPN", "2027-03-01", "2027-03-31")
+  brown = certified(fish("brown", :sterile), "IPN", "2027-03-15", "2027-04-15")
+  sources = [certified(rainbow, "VHS", "2027-01-01", "2027-12-31"), brown]
+  mix = Lot.mix("both", sources.map(source => Lot.of(source)))
+  expect mix.certified_diseases(day(each("2027-03-15", "2027-03-31"))).keys() == ["IPN"]
+  expect mix.certified_diseases(day(each("2027-03-14", "2027-04-01"))).is_empty()
+}
+
 test "a mix of mixes has each source once" {
   a = fish("a", :fertile)
   b = fish("b", :sterile)

@@ -113,7 +113,7 @@ fn find_barred(river: River, lot: Lot) -> List<Bool> {
   claim result.size == river.reaches.size
   claim every site, is_barred in result { is_barred == is_barred_at(river, lot, site) }
 
-  bars_lot = river.reaches.map(reach => lot.sources.any(source => reach.bars(source)))
+  bars_lot = river.reaches.map(reach => reach.bars_any(lot))
   nearest_goals(river.network, :flood, bars_lot).map(goal => goal is not none)
 }
 

@@ -1,7 +1,9 @@
 // Where and when a lot may go: what `decide` would say of every site, on every day of a window.
 import time { Date }
 import ./clearance { Verdict }
-import ./conditions { is_welcome, qualifies, welcome_takes_just_certificates }
+import ./conditions {
+  is_welcome, lots_take_just_certificates, qualifies, welcome_takes_just_certificates,
+}
 import ./lots { Lot }
 import ./names { Name }
 import ./nearest { nearest_goals }
@@ -89,10 +91,11 @@ pub fn find_sites(river: River, lot: Lot, window: Window) -> List<Site> {
   }
 
   diseases = diseases_to_certify(river, lot)
+  bars_lot = river.reaches.map(reach => reach.bars_any(lot))
   parts = window.steady_parts(lot)
   var sites = List.filled_by(river.reaches.size, reach => Site { reach, periods: [] })
   for done, days in parts {
-    for reach, outlook in outlooks_on(river, lot, diseases, days.first) {
+    for reach, outlook in outlooks_on(river, lot, bars_lot, diseases, days.first) {
       invariant sites.size == river.reaches.size
       invariant every id, site in sites {
         site.reach == id
@@ -115,8 +118,16 @@ pub fn count_ever_allowed(sites: [Site]) -> Int {
   sites.count(site => site.periods.any(period => period.outlook.verdict is :allowed))
 }
 
-// The outlook of every site on one day, given each site's diseases to certify.
-fn outlooks_on(river: River, lot: Lot, diseases: [List<Name>], date: Date) -> List<Outlook> {
+// The outlook of every site on one day, given which reaches bar the lot and each site's diseases to
+// certify.
+fn outlooks_on(
+  river: River,
+  lot: Lot,
+  bars_lot: [Bool],
+  diseases: [List<Name>],
+  date: Date,
+) -> List<Outlook> {
+  proved require bars_lot == river.reaches.map(reach => reach.bars_any(lot))
   proved require diseases.size == river.reaches.size
   proved require every site, listed in diseases {
     every disease: Name {
@@ -127,7 +138,12 @@ fn outlooks_on(river: River, lot: Lot, diseases: [List<Name>], date: Date) -> Li
   claim result.size == river.reaches.size
   claim every site, outlook in result { outlook.is_for(river, lot, site, date) }
 
-  objects = river.reaches.map(reach => not reach.breaches(lot, date).is_empty())
+  certified = lot.certified_diseases(date)
+  objects = List.filled_by(river.reaches.size, id => {
+    bars_lot[id] or not river.reaches[id].requires_only(certified)
+  })
+
+  proof lots_take_just_certificates(lot, river.reaches, date)
   normal = nearest_goals(river.network, :normal, objects)
   flood = nearest_goals(river.network, :flood, objects)
   needs = needs_by_site(lot, diseases, date)
