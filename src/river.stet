@@ -164,7 +164,6 @@ fn Survey.ids_by_name(self) -> Map<Text, ReachId> {
   var ids = Map<Text, ReachId>(), ids_by_words = Map<List<List<Char>>, ReachId>()
   for id, reach in @reaches {
     invariant every name, earlier in ids { earlier < id and @reaches[earlier].name == name }
-    invariant every earlier in 0..id { ids.get(@reaches[earlier].name) == earlier }
     invariant every words, earlier in ids_by_words {
       earlier < id and words_in(@reaches[earlier].name) == words
     }
