@@ -1,7 +1,10 @@
 # Notes
 
 ## Open questions about the spec
-None.
+- Should a `Site` and a `Decision` carry their reaches' names, as a release does? Rule 18 covers
+  releases. A library caller who finds sites with one river, and describes them with a reordered one,
+  still gets the wrong names. Adding the names would break callers who build or compare those records,
+  so for now README.md only warns of it. The command can't do it.
 
 ## Rules that must always hold
 1. No release is allowed if its fish could get to a reach whose conditions they don't meet, at

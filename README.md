@@ -81,9 +81,10 @@ empty, or has nothing but spaces, no-break spaces (U+00A0), tabs, carriage retur
 Other text is never trimmed.
 
 Two reaches can't have names with the same words in the same order, where those five characters
-separate words. So a survey with both "Spring Creek" and "Spring Creek " is an error. Other near twins
-go unnoticed: names that differ in case, in spelling, in where a word ends or in some other invisible
-character are different reaches. Names are always matched and printed exactly as they're written.
+separate words. So a survey with both "Spring Creek" and "Spring Creek " is an error. Other near
+twins go unnoticed: names that differ in case, in spelling, in where a word ends or in some other
+invisible character are different reaches. Names are always matched and printed exactly as they're
+written.
 
 **The river**
 - `reaches`: each has a `name` and `conditions?`.
@@ -137,9 +138,9 @@ that comes from outside, call `Name.of(text)`, which returns none if it's blank.
 at any depth. A source that several parts share is kept once.
 
 A reach's id is its position in the survey, so a release has its reach's name too. To make one by
-hand, write `Release { lot, site: river.find(name), site_name: name, date }`. It can be decided with any
-river that has that name at that position, even if barriers or conditions have been edited. With any
-other river, deciding or describing it panics. `release.fits(river)` tells you beforehand, and
+hand, write `Release { lot, site: river.find(name), site_name: name, date }`. It can be decided with
+any river that has that name at that position, even if barriers or conditions have been edited. With
+any other river, deciding or describing it panics. `release.fits(river)` tells you beforehand, and
 resolving the plan again gives releases that fit.
 
 A `Decision` and a `Site` have only ids. So use them only with the river that they came from, since
@@ -161,13 +162,13 @@ river, plus the size of the report. The window's length alone costs nothing. Wit
 no barriers and six certificates that divide a year into 13 periods, it took 1 to 2 seconds and
 under 250 MB, and the report was 350 MB.
 
-A mix takes longer mainly because it has more of those days, though there's never more than one search
-a day. Each reach looks at the sources' strains and fertility just at the start, and on each of those
-days the certificates are read once for the whole river. On 100,000 reaches that each require six
-certificates, a year took 3 seconds for a mix of 60 lots and 6 for one of 1,000, where each lot had six
-certificates issued on scattered days and every site was refused throughout. Where certificates could
-clear a mix, each of those days also costs as much as the sites' "To clear" lines, even if they
-haven't changed. With 60 such lines for every site, that year took 8 seconds.
+A mix takes longer mainly because it has more of those days, though there's never more than one
+search a day. Each reach looks at the sources' strains and fertility just at the start, and on each
+of those days the certificates are read once for the whole river. On 100,000 reaches that each
+require six certificates, a year took 3 seconds for a mix of 60 lots and 6 for one of 1,000, where
+each lot had six certificates issued on scattered days and every site was refused throughout. Where
+certificates could clear a mix, each of those days also costs as much as the sites' "To clear" lines,
+even if they haven't changed. With 60 such lines for every site, that year took 8 seconds.
 
 ## How far you can trust it
 The proofs are about the answers that the program gives, so they don't rule out a panic or a hang.
@@ -177,6 +178,7 @@ whether the survey matches the real river.
 **Proved, of the survey and the plan:**
 - The river has just what the survey says. Each reach keeps its conditions, each population is in
   every reach that it lists and in no other, and each connection keeps its direction and its barrier.
+- No river has two reaches whose names have the same words in the same order.
 - A survey is refused exactly when two reaches' names have the same words in the same order, or it
   uses a name that no reach has, connects a reach to itself or has a population with no reaches.
 - Each release has its own site, its own date and just the sources that the plan gives its lot,
@@ -238,6 +240,7 @@ the command prints every decision or period, in order.
 - That no name can add a line to what `waters` prints.
 - Reading the files and the arguments, including `--lines`, writing the output and the exit codes.
 - That it finishes without a panic.
+- That a large mix on a river of 100,000 reaches takes seconds.
 - That the command's memory is in proportion to the plan, however its lots are mixed.
 
 **Only tested,** in every field of generated surveys and plans:
@@ -257,13 +260,13 @@ the command prints every decision or period, in order.
 - The order of what's to clear, and that none of it repeats.
 - The words of every line that `sites` prints.
 
-**Checked at run time:** that the river has a release's own reach at its position, whenever the release
-is decided or described. Also that a site and each connection name reaches of the river, that a mix has
-parts, that no two of its sources have one name, that a window doesn't run backward, that a `LineLimit` is in range, and that a schedule has the
-release that's asked for. A caller of the library who breaks one of these gets a panic, where the
-command reports bad input. It's also checked that a lot which is released or looked up has a source.
-So even if a mix that contains itself went unnoticed, it would keep all its sources, or cause a panic
-if it had none.
+**Checked at run time,** on every call: that the river has a release's own reach at its position,
+whenever the release is decided or described. Also that a site and each connection name reaches of
+the river, that a mix has parts, that no two of its sources have one name, that a window doesn't run
+backward, that a `LineLimit` is in range, and that a schedule has the release that's asked for. A
+caller of the library who breaks one of these gets a panic, where the command reports bad input. It's
+also checked that a lot which is released or looked up has a source. So even if a mix that contains
+itself went unnoticed, it would keep all its sources, or cause a panic if it had none.
 
 Each `Name` is checked for being blank when it's made. Given that check, it's proved that no strain
 or disease in any river or release is blank, and no lot's name, with or without JSON.
