@@ -37,7 +37,7 @@ lost. A plan with no releases is bad input, though the library accepts it and gi
 `--help` decides nothing and exits with 0, or with 3 if the help was lost.
 
 `check --lines N` keeps each decision short. N is from 2 through 1000, and the option may come before
-or after the files. A longer decision has its first N lines, and then a count of those left out.
+or after the files. If it's given twice, each value is checked, and the last counts. A longer decision has its first N lines, and then a count of those left out.
 "Screen first" lines are never left out, since the release isn't safe without every one of them, so
 allow room for them on a slip. With `--lines 3`, the decision above is:
 
@@ -83,8 +83,8 @@ Other text is never trimmed.
 Two reaches can't have names with the same words in the same order, where those five characters
 separate words. So a survey with both "Spring Creek" and "Spring Creek " is an error. Other near
 twins go unnoticed: names that differ in case, in spelling, in where a word ends or in some other
-invisible character are different reaches. Names are always matched and printed exactly as they're
-written.
+invisible character are different reaches. Names, strains and diseases are always matched exactly as
+they're written.
 
 **The river**
 - `reaches`: each has a `name` and `conditions?`.
@@ -94,7 +94,8 @@ written.
   pass each way: `passable`, `flood_only` or `blocked`. Downstream is passable unless you say
   otherwise. Mark a fish ladder that only works at normal level as `passable`.
 - `populations`: each has a `name`, its native `strain`, the `reaches` that it lives in and
-  `conditions?`. Fertile fish of any other strain may never get to those reaches.
+  `conditions?`. Fertile fish of any other strain may never get to those reaches. Sterile fish may,
+  unless the conditions say otherwise.
 - Conditions are `strains?` (the only ones permitted, so `[]` closes the water), `sterile_only?`
   (true or false) and `certificates?` (the diseases that fish have to be certified free of).
 
@@ -103,6 +104,12 @@ written.
   A certificate has a `disease`, and counts from the day it's `issued` through the day it `expires`.
 - `mixes?`: each has a `name`, and is made `of` lots or other mixes.
 - `releases`: each has a `lot` (or a mix), a `reach` and a `date`, such as `2027-04-15`.
+
+## What it can't notice
+- A population that's missing from the survey can't be noticed, any more than a missing connection.
+- Certificates are judged on the day of release, however long the fish take to travel.
+- Unknown fields and nulls are refused only by `from_json`, which the command uses. A caller who
+  decodes a survey leniently and passes it to `River.new` can lose a protection.
 
 ## The library
 The library reads no files and prints nothing. clearance.stet lists what it offers. To use it in
