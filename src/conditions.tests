@@ -1,4 +1,4 @@
-import ./samples { certified, day, fish }
+import ./samples { certified, day, fish, healthy_fish }
 
 const today = day("2027-04-15")
 const natives = Population { name: "greenbacks", strain: "greenback" }
@@ -49,8 +49,7 @@ test "every condition that isn't met is listed" {
 
 test "one source's certificate doesn't cover the rest of a mix" {
   reach = home_of(Population { ..natives, conditions: Conditions { certificates: ["IPN"] } })
-  healthy = certified(fish("rainbow", :sterile), "IPN", "2027-01-01", "2027-12-31")
-  mix = Lot.mix("mix", [Lot.of(healthy), Lot.of(fish("brown", :sterile))])
+  mix = Lot.mix("mix", [Lot.of(healthy_fish("healthy")), Lot.of(fish("brown", :sterile))])
   expect reach.breaches(mix, today)
     == [Breach { source: "sterile brown", population: "greenbacks", fault: :not_certified("IPN") }]
 }

@@ -1,6 +1,4 @@
-import sim
-import tasks
-import ./samples { certified, day, fish }
+import ./samples { certified, day, fish, panics }
 
 test "a certificate covers its first and last days, and only its own disease" {
   source = certified(fish("rainbow", :fertile), "IPN", "2027-03-01", "2027-03-31")
@@ -46,22 +44,16 @@ test "sources with one name are refused, however they differ and however deep th
     lot = Lot.mix("inner", [Lot.of(fish("{depth}", :sterile)), lot])
   }
 
-  sim.allow_panics(1)
-  expect tasks.isolated(() => Lot.mix("both", [lot, Lot.of(other)])) fails tasks.StopReport {
-    reason: :panic,
-    ..,
-  }
+  expect panics(() => _ = Lot.mix("both", [lot, Lot.of(other)]))
 }
 
 test "a mix can't have a rainbow and a brown lot with one name" {
   parts = ["rainbow", "brown"].map(strain => Lot.of(Source { ..fish(strain, :sterile), name: "A" }))
-  sim.allow_panics(1)
-  expect tasks.isolated(() => Lot.mix("both", parts)) fails tasks.StopReport { reason: :panic, .. }
+  expect panics(() => _ = Lot.mix("both", parts))
 }
 
 test "a mix can't have a blank name" {
   name: Str = each("", " \t\r\n", "\u{a0}")
   parts = [Lot.of(fish("rainbow", :sterile))]
-  sim.allow_panics(1)
-  expect tasks.isolated(() => Lot.mix(name, parts)) fails tasks.StopReport { reason: :panic, .. }
+  expect panics(() => _ = Lot.mix(name, parts))
 }

@@ -4,7 +4,7 @@ import json
 import random
 import tasks
 import server/scenarios { CommandResult, run_command, start_command, write_file }
-import ./samples { certified, day, fish }
+import ./samples { certified, day, fish, healthy_fish }
 
 const river_json: Str = embed "../examples/river.json"
 const plan_json: Str = embed "../examples/plan.json"
@@ -276,12 +276,8 @@ const basin = `
 
 // A plan with a release for each (lot, reach). RB-1 is sterile and certified, and RB-2 is neither.
 fn plan_of_releases(releases: [(Str, Str)]) -> Text {
-  healthy = certified(fish("rainbow", :sterile), "IPN", "2027-01-01", "2027-12-31")
   json.encode(Plan {
-    lots: [
-      Source { ..healthy, name: "RB-1" },
-      Source { ..fish("rainbow", :fertile), name: "RB-2" },
-    ],
+    lots: [healthy_fish("RB-1"), Source { ..fish("rainbow", :fertile), name: "RB-2" }],
     releases: releases.map(((lot, reach)) => Proposal { lot, reach, date: day("2027-04-15") }),
   })
 }
@@ -987,8 +983,7 @@ fn expect_allowed_in_little_memory(plan: Plan) {
 }
 
 fn numbered_lots(count: Size) -> List<Source> {
-  healthy = certified(fish("rainbow", :sterile), "IPN", "2027-01-01", "2027-12-31")
-  List.filled_by(count, number => Source { ..healthy, name: "lot {number}" })
+  List.filled_by(count, number => healthy_fish("lot {number}"))
 }
 
 fn into_pond(lot: Str) -> Proposal {

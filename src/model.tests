@@ -2,8 +2,6 @@
 // names, as they're written in the files, and calls none of the library's functions.
 import json
 import random { Rng }
-import sim
-import tasks
 import time { Date }
 import ./clearance { Decision, Verdict, decide }
 import ./conditions { Breach, Conditions, Fault }
@@ -13,7 +11,7 @@ import ./needs { Need }
 import ./network { Barrier, Level, Passage, ReachId, Step }
 import ./plan { Mix, Plan, Proposal }
 import ./river { River, Survey, SurveyedConnection, SurveyedPopulation, SurveyedReach }
-import ./samples { day }
+import ./samples { day, panics }
 import ./sites { Outlook, Period, Site, find_sites }
 import ./text_report { describe_decision, describe_short_decision, describe_sites, describe_waters }
 import ./windows { Window }
@@ -402,13 +400,6 @@ test "no two screens are printed alike, whatever their reaches and barriers are 
   }
 
   expect numbered >= 500 and plain >= 500
-}
-
-// Whether the call panics, which is how the library refuses a caller's mistake.
-fn panics(call: fn()) -> Bool {
-  sim.allow_panics(1)
-  tasks.isolated(() => call()) catch tasks.StopReport { reason: :panic, .. } { return true }
-  false
 }
 
 // The later survey has its own conditions and barriers, and may move, drop or rename any reach.

@@ -1,9 +1,7 @@
-import sim
-import tasks
 import ./clearance { decide }
 import ./conditions { Conditions }
 import ./river { RiverError, Survey, SurveyedReach }
-import ./samples { day }
+import ./samples { day, panics }
 
 const plan = `
   {
@@ -116,9 +114,5 @@ test "a release gets no verdict from a survey that lists its reach somewhere els
   expect decide(river, release).verdict == :refused
 
   reordered = River.new(Survey { ..survey, reaches: [pond, sanctuary] })
-  sim.allow_panics(1)
-  expect tasks.isolated(() => decide(reordered, release)) fails tasks.StopReport {
-    reason: :panic,
-    ..,
-  }
+  expect panics(() => _ = decide(reordered, release))
 }
