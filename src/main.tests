@@ -10,18 +10,19 @@ const river_json: Str = embed "../examples/river.json"
 const plan_json: Str = embed "../examples/plan.json"
 const decisions: Str = embed "../examples/decisions.txt"
 
+// The example, except that a flood also lets fish past Alder Falls.
+const river_with_low_falls =
+  river_json.replace(`Falls", "upstream": "blocked"`, `Falls", "upstream": "flood_only"`)
+
 fn with_tool(scene: fn()) {
   scenarios.run(main, autostart: false, files: [("river", river_json), ("plan", plan_json)], scene)
 }
 
-fn check_with_river(before: Str, after: Str) -> CommandResult {
-  write_file("edited", river_json.replace(before, after))
-  run_command("check edited plan")
-}
-
-fn check_with_plan(before: Str, after: Str) -> CommandResult {
-  write_file("edited", plan_json.replace(before, after))
-  run_command("check river edited")
+// Replaces both files, and then runs the command.
+fn run_on(survey: Str, plan: Str, command: Str = "check river plan") -> CommandResult {
+  write_file("river", survey)
+  write_file("plan", plan)
+  run_command(command)
 }
 
 fn rejection(message: Str) -> CommandResult {
@@ -36,16 +37,17 @@ test "the example has a release of each kind" with scenarios {
 
 test "the exit code is 0 only if every release is allowed" with scenarios {
   with_tool(() => {
-    expect check_with_plan(`"lot": "Raceway 4"`, `"lot": "RB-1"`).exit_code == 1
-    write_file("plan", plan_json.replace(`"fertile"`, `"sterile"`).replace("05-15", "04-30"))
-    expect run_command("check river plan").exit_code == 0
+    one_conditional = plan_json.replace(`"lot": "Raceway 4"`, `"lot": "RB-1"`)
+    expect run_on(river_json, one_conditional).exit_code == 1
+    all_allowed = plan_json.replace(`"fertile"`, `"sterile"`).replace("05-15", "04-30")
+    expect run_on(river_json, all_allowed).exit_code == 0
   })
 }
 
 test "every breach at the deciding reach is worded, and other objectors are named" with scenarios {
   with_tool(() => {
     strict = `"Upper Alder", "conditions": {"strains": ["brown"], "sterile_only": true}},`
-    expect check_with_river(`"Upper Alder"},`, strict).stdout.ends_with("""
+    expect run_on(river_json.replace(`"Upper Alder"},`, strict), plan_json).stdout.ends_with("""
       REFUSED: Raceway 4 into Upper Alder on 2027-05-15
         Deciding reach: Upper Alder, at normal level
         Path: Upper Alder
@@ -61,16 +63,15 @@ test "every breach at the deciding reach is worded, and other objectors are name
 test "one fertile lot holds back a mix, wherever it's listed" with scenarios {
   with_tool(() => {
     parts = each(`"RB-2", "RB-1", "RB-1"`, `"RB-1", "RB-2", "RB-1"`, `"RB-1", "RB-1", "RB-2"`)
-    write_file("plan", plan_json.replace(`"RB-1", "RB-2"`, parts).replace("05-15", "04-15"))
-    report = run_command("check river plan").stdout
+    plan = plan_json.replace(`"RB-1", "RB-2"`, parts).replace("05-15", "04-15")
+    report = run_on(river_json, plan).stdout
     expect report.lines().has("CONDITIONAL: Raceway 4 into Upper Alder on 2027-04-15")
   })
 }
 
 test "every crossing to screen is printed, even one that's off the path" with scenarios {
   with_tool(() => {
-    falls = `"Alder Falls", "upstream": "blocked"`
-    report = check_with_river(falls, falls.replace("blocked", "flood_only")).stdout
+    report = run_on(river_with_low_falls, plan_json).stdout
     expect report.split_text("\n\n").get(1) == """
       CONDITIONAL: RB-2 into Reservoir on 2027-04-15
         Deciding reach: Spring Creek, in a flood
@@ -87,7 +88,7 @@ test "every crossing to screen is printed, even one that's off the path" with sc
 
 test "a name can't forge a line of the report" with scenarios {
   with_tool(() => {
-    report = check_with_plan("Raceway 4", `x\nALLOWED: y`).stdout
+    report = run_on(river_json, plan_json.replace("Raceway 4", `x\nALLOWED: y`)).stdout
     expect report.lines().count(line => line.starts_with("ALLOWED")) == 1
   })
 }
@@ -95,20 +96,25 @@ test "a name can't forge a line of the report" with scenarios {
 test "a name can't forge a line of the list of waters" with scenarios {
   with_tool(() => {
     name = each("Mill Pool", "Mill Weir", "Alder cutthroat")
-    write_file("edited", river_json.replace(name, `x\n  Quarry Pond`))
-    expect run_command("waters edited Reservoir").stdout.lines().size
-      == run_command("waters river Reservoir").stdout.lines().size
+    plain = run_command("waters river Reservoir")
+    forged =
+      run_on(river_json.replace(name, `x\n  Quarry Pond`), plan_json, "waters river Reservoir")
+    expect forged.stdout.lines().size == plain.stdout.lines().size
   })
 }
 
 test "bad input decides nothing, and the message names the file" with scenarios {
   with_tool(() => {
     expect run_command("check river x") == rejection("x: no such file or folder")
-    expect check_with_river(`"to": "Reservoir"`, `"to": "Lake"`)
-      == rejection("edited: no reach is named Lake")
-    expect check_with_plan(`"lot": "Raceway 4"`, `"lot": "Raceway 5"`)
-      == rejection(`edited: no lot is named "Raceway 5"`)
-    expect check_with_river("downstream", "down_stream") == rejection(
+
+    write_file("edited", river_json.replace(`"to": "Reservoir"`, `"to": "Lake"`))
+    expect run_command("check edited plan") == rejection("edited: no reach is named Lake")
+
+    write_file("edited", plan_json.replace(`"lot": "Raceway 4"`, `"lot": "Raceway 5"`))
+    expect run_command("check river edited") == rejection(`edited: no lot is named "Raceway 5"`)
+
+    write_file("edited", river_json.replace("downstream", "down_stream"))
+    expect run_command("check edited plan") == rejection(
       `edited: "connections[5].barrier": line 28: down_stream isn't allowed here. `
         + "Did you mean downstream?"
     )
@@ -118,18 +124,18 @@ test "bad input decides nothing, and the message names the file" with scenarios 
 
 test "each slip in the files has its own message" with scenarios {
   with_tool(() => {
-    expect check_with_river(`"name": "Tailwater"`, `"name": "Reservoir"`)
-      == rejection("edited: two reaches are named Reservoir")
-    expect check_with_river(`"to": "Tailwater"`, `"to": "Reservoir"`)
-      == rejection("edited: the reach Reservoir is connected to itself")
-    expect check_with_river(`["Alder Headwaters", "Spring Creek"]`, "[]")
-      == rejection(`edited: the population "Alder cutthroat" has no reaches`)
-    expect check_with_plan(`"name": "RB-2"`, `"name": "RB-1"`)
-      == rejection("edited: two lots are named RB-1")
-    expect check_with_plan(`["RB-1", "RB-2"]`, "[]")
-      == rejection(`edited: the mix "Raceway 4" has no sources`)
-    expect check_with_plan(`["RB-1", "RB-2"]`, `["RB-1", "Raceway 4"]`)
-      == rejection(`edited: the mix "Raceway 4" contains itself`)
+    expect run_on(river_json.replace(`"name": "Tailwater"`, `"name": "Reservoir"`), plan_json)
+      == rejection("river: two reaches are named Reservoir")
+    expect run_on(river_json.replace(`"to": "Tailwater"`, `"to": "Reservoir"`), plan_json)
+      == rejection("river: the reach Reservoir is connected to itself")
+    expect run_on(river_json.replace(`["Alder Headwaters", "Spring Creek"]`, "[]"), plan_json)
+      == rejection(`river: the population "Alder cutthroat" has no reaches`)
+    expect run_on(river_json, plan_json.replace(`"name": "RB-2"`, `"name": "RB-1"`))
+      == rejection("plan: two lots are named RB-1")
+    expect run_on(river_json, plan_json.replace(`["RB-1", "RB-2"]`, "[]"))
+      == rejection(`plan: the mix "Raceway 4" has no sources`)
+    expect run_on(river_json, plan_json.replace(`["RB-1", "RB-2"]`, `["RB-1", "Raceway 4"]`))
+      == rejection(`plan: the mix "Raceway 4" contains itself`)
   })
 }
 
@@ -155,12 +161,6 @@ fn creek_with_strains(strains: Str) -> Text {
 
 fn creek_with_natives(fields: Str) -> Text {
   open_creek.replace("[]", `[{"name": "Natives", "reaches": ["Creek"], ` + fields + "}]")
-}
-
-fn run_on(survey: Str, plan: Str, command: Str = "check river plan") -> CommandResult {
-  write_file("river", survey)
-  write_file("plan", plan)
-  run_command(command)
 }
 
 test "a null list of strains is bad input, in a reach or a population" with scenarios {
@@ -301,7 +301,8 @@ test "a stray space can't hide a population in a twin of its reach" with scenari
 test "a twin is refused whichever blanks it has, and even if nothing uses it" with scenarios {
   with_tool(() => {
     (twin, word) = each((`Spring\u00a0Creek`, "Creek"), (" Mill  Pool", "Pool"))
-    result = check_with_river(`"reaches": [` + "\n", `"reaches": [{"name": "` + twin + `"},`)
+    survey = river_json.replace(`"reaches": [` + "\n", `"reaches": [{"name": "` + twin + `"},`)
+    result = run_on(survey, plan_json)
     expect result.exit_code == 2 and result.stdout == "" and result.stderr.contains(word)
   })
 }
@@ -465,10 +466,8 @@ test "--lines may be as much as 1000" with scenarios {
 }
 
 test "--lines never cuts a crossing to screen, or counts one as left out" with scenarios {
-  falls = `"Alder Falls", "upstream": "blocked"`
-  survey = river_json.replace(falls, falls.replace("blocked", "flood_only"))
   with_tool(() => {
-    report = run_on(survey, plan_json, "check river plan --lines 2").stdout
+    report = run_on(river_with_low_falls, plan_json, "check river plan --lines 2").stdout
     expect report.split_text("\n\n").get(1) == """
       CONDITIONAL: RB-2 into Reservoir on 2027-04-15
         Deciding reach: Spring Creek, in a flood
@@ -482,17 +481,18 @@ test "--lines never cuts a crossing to screen, or counts one as left out" with s
   })
 }
 
-// Checks RB-2 into Reservoir, with Mill Pool and Spring Creek joined by these connections.
-fn check_mill(connections: [Str], options: Str = "") -> CommandResult {
-  survey = `
+// A survey whose three reaches are joined by these connections.
+fn mill_with(connections: [Str]) -> Text {
+  `
     {
       "reaches": [{"name": "Reservoir"}, {"name": "Mill Pool"}, {"name": "Spring Creek"}],
       "connections": [LIST],
       "populations": [{"name": "Alder cutthroat", "strain": "cutthroat", "reaches": ["Spring Creek"]}]
     }
     `.replace("LIST", connections.join(", "))
-  run_on(survey, plan_of_releases([("RB-2", "Reservoir")]), "check {options}river plan")
 }
+
+const into_reservoir = plan_of_releases([("RB-2", "Reservoir")])
 
 const mill_race = `{"from": "Mill Pool", "to": "Reservoir"}`
 const mill_weir = `
@@ -511,7 +511,7 @@ const mill_decision = """
 
 test "two channels over one weir are told apart by their positions" with scenarios {
   with_tool(() => {
-    expect check_mill([mill_race, mill_weir, mill_weir]) == CommandResult {
+    expect run_on(mill_with([mill_race, mill_weir, mill_weir]), into_reservoir) == CommandResult {
       exit_code: 1,
       stdout: mill_decision + """
           Screen first: connection 2, from Mill Pool upstream past Mill Weir (flood only) to Spring Creek
@@ -525,7 +525,8 @@ test "two channels over one weir are told apart by their positions" with scenari
 test "only the screens that would read alike have positions, with --lines too" with scenarios {
   with_tool(() => {
     sluice = mill_weir.replace("Mill Weir", "Side Sluice")
-    expect check_mill([mill_weir, mill_race, mill_weir, sluice], "--lines 2 ") == CommandResult {
+    survey = mill_with([mill_weir, mill_race, mill_weir, sluice])
+    expect run_on(survey, into_reservoir, "check --lines 2 river plan") == CommandResult {
       exit_code: 1,
       stdout: """
         CONDITIONAL: RB-2 into Reservoir on 2027-04-15
@@ -543,7 +544,8 @@ test "only the screens that would read alike have positions, with --lines too" w
 test "a screen has no position if the channel beside it needs none" with scenarios {
   with_tool(() => {
     screen = "  Screen first: from Mill Pool upstream past Mill Weir (flood only) to Spring Creek\n"
-    expect check_mill([mill_race, mill_weir.replace("flood_only", "blocked"), mill_weir])
+    survey = mill_with([mill_race, mill_weir.replace("flood_only", "blocked"), mill_weir])
+    expect run_on(survey, into_reservoir)
       == CommandResult { exit_code: 1, stdout: mill_decision + screen }
   })
 }
