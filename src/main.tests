@@ -13,6 +13,51 @@ pub const plan_json: Str = embed "../examples/plan.json"
 pub const river_with_low_falls =
   river_json.replace(`Falls", "upstream": "blocked"`, `Falls", "upstream": "flood_only"`)
 
+// Spring requires a certificate for IPN, and only a flood lets fish into it from Pool.
+pub const spring_above_weir = `
+  {
+    "reaches": [{"name": "Pool"}, {"name": "Spring", "conditions": {"certificates": ["IPN"]}}],
+    "connections": [
+      {"from": "Spring", "to": "Pool", "barrier": {"name": "Weir", "upstream": "flood_only"}}
+    ],
+    "populations": []
+  }
+  `
+
+// A flood opens three ways out of Lake. Two of them lead on to Refuge, which is closed to all fish.
+pub const leaky_lake = `
+  {
+    "reaches": [
+      {"name": "Lake"}, {"name": "Canal"}, {"name": "Meadow"}, {"name": "Ditch"},
+      {"name": "Refuge", "conditions": {"strains": []}}
+    ],
+    "connections": [
+      {
+        "from": "Lake", "to": "Canal",
+        "barrier": {"name": "Spillway", "upstream": "blocked", "downstream": "flood_only"}
+      },
+      {
+        "from": "Canal", "to": "Refuge",
+        "barrier": {"name": "Gate", "upstream": "blocked", "downstream": "flood_only"}
+      },
+      {
+        "from": "Lake", "to": "Meadow",
+        "barrier": {"name": "Bank", "upstream": "blocked", "downstream": "flood_only"}
+      },
+      {"from": "Ditch", "to": "Lake", "barrier": {"name": "Culvert", "upstream": "flood_only"}},
+      {"from": "Ditch", "to": "Refuge"}
+    ],
+    "populations": []
+  }
+  `
+
+pub const into_lake = `
+  {
+    "lots": [{"name": "A", "strain": "rainbow", "fertility": "sterile", "certificates": []}],
+    "releases": [{"lot": "A", "reach": "Lake", "date": "2027-04-15"}]
+  }
+  `
+
 // A plan with a release for each (lot, reach). RB-1 is sterile and certified, and RB-2 is neither.
 pub fn plan_of_releases(releases: [(Str, Str)]) -> Text {
   json.encode(Plan {

@@ -1,6 +1,8 @@
 // Slips in the files, and the message that each one gets.
 import server/scenarios { run_command, write_file }
-import ../main { plan_json, plan_of_releases, rejection, river_json, run_on, with_tool }
+import ../main {
+  plan_json, plan_of_releases, rejection, river_json, run_on, spring_above_weir, with_tool,
+}
 
 test "bad input decides nothing, and the message names the file" with scenarios {
   with_tool(() => {
@@ -35,6 +37,32 @@ test "each slip in the files has its own message" with scenarios {
       == rejection(`plan: the mix "Raceway 4" has no sources`)
     expect run_on(river_json, plan_json.replace(`["RB-1", "RB-2"]`, `["RB-1", "Raceway 4"]`))
       == rejection(`plan: the mix "Raceway 4" contains itself`)
+  })
+}
+
+test "two mixes that contain each other are bad input, even if neither is released" with scenarios {
+  plan = `
+    {
+      "lots": [{"name": "A", "strain": "rainbow", "fertility": "fertile", "certificates": [
+        {"disease": "IPN", "issued": "2027-04-01", "expires": "2027-04-30"}
+      ]}],
+      "mixes": [{"name": "Pen", "of": ["A", "Truck"]}, {"name": "Truck", "of": ["Pen"]}],
+      "releases": [{"lot": "A", "reach": "Pool", "date": "2027-04-15"}]
+    }
+    `
+
+  with_tool(() => {
+    expect run_on(spring_above_weir, plan) == rejection("plan: the mix Pen contains itself")
+  })
+}
+
+test "a misspelled condition is bad input, and doesn't open the reach" with scenarios {
+  survey = spring_above_weir.replace("certificates", "certificats")
+  with_tool(() => {
+    expect run_on(survey, plan_of_releases([("RB-2", "Spring")])) == rejection(
+      `river: "reaches[1].conditions": line 2: certificats isn't allowed here. `
+        + "Did you mean certificates?"
+    )
   })
 }
 

@@ -1,6 +1,8 @@
 // The "Screen first" lines of a conditional decision.
 import server/scenarios { CommandResult }
-import ../main { plan_json, plan_of_releases, river_with_low_falls, run_on, with_tool }
+import ../main {
+  into_lake, leaky_lake, plan_json, plan_of_releases, river_with_low_falls, run_on, with_tool,
+}
 
 // A survey whose three reaches are joined by these connections.
 fn mill_with(connections: [Str]) -> Text {
@@ -44,6 +46,26 @@ test "every crossing to screen is printed, even one that's off the path" with sc
         Screen first: from Mill Pool upstream past Mill Weir (flood only) to Spring Creek
         Screen first: from Upper Alder upstream past Alder Falls (flood only) to Alder Headwaters
       """
+  })
+}
+
+test "screens go at the edge of the normal waters, and only on the ways to an objector"
+    with scenarios {
+  with_tool(() => {
+    expect run_on(leaky_lake, into_lake) == CommandResult {
+      exit_code: 1,
+      stdout: """
+        CONDITIONAL: A into Lake on 2027-04-15
+          Deciding reach: Refuge, in a flood
+          Path: Lake
+            downstream past Spillway (flood only) to Canal
+            downstream past Gate (flood only) to Refuge
+          Not met: A isn't of a permitted strain
+          Screen first: from Lake downstream past Spillway (flood only) to Canal
+          Screen first: from Lake upstream past Culvert (flood only) to Ditch
+
+        """,
+    }
   })
 }
 

@@ -1,6 +1,9 @@
 // `check --lines`, which keeps each decision short.
 import server/scenarios { CommandResult, run_command }
-import ../main { plan_json, plan_of_releases, rejection, river_with_low_falls, run_on, with_tool }
+import ../main {
+  into_lake, leaky_lake, plan_json, plan_of_releases, rejection, river_with_low_falls, run_on,
+  with_tool,
+}
 
 const basin = `
   {
@@ -191,6 +194,24 @@ test "if --lines is given twice, the last one counts" with scenarios {
   with_tool(() => {
     expect run_command("check --lines 2 river plan --lines 4")
       == run_command("check river plan --lines 4")
+  })
+}
+
+test "the last --lines may cut a path in the middle, and still keeps the screens" with scenarios {
+  with_tool(() => {
+    expect run_on(leaky_lake, into_lake, "check --lines 2 river plan --lines 4") == CommandResult {
+      exit_code: 1,
+      stdout: """
+        CONDITIONAL: A into Lake on 2027-04-15
+          Deciding reach: Refuge, in a flood
+          Path: Lake
+            downstream past Spillway (flood only) to Canal
+          ... and 2 more lines
+          Screen first: from Lake downstream past Spillway (flood only) to Canal
+          Screen first: from Lake upstream past Culvert (flood only) to Ditch
+
+        """,
+    }
   })
 }
 

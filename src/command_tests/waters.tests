@@ -22,6 +22,44 @@ test "waters lists what's in reach at each level" with scenarios {
   })
 }
 
+test "waters names each population of a reach, and each barrier that fish pass" with scenarios {
+  survey = `
+    {
+      "reaches": [
+        {"name": "Head"}, {"name": "Fork"}, {"name": "Side"}, {"name": "Lake"}, {"name": "Sea"},
+        {"name": "Pond"}
+      ],
+      "connections": [
+        {"from": "Head", "to": "Fork", "barrier": {"name": "Falls", "upstream": "blocked"}},
+        {"from": "Side", "to": "Fork", "barrier": {"name": "Weir", "upstream": "flood_only"}},
+        {"from": "Fork", "to": "Lake", "barrier": {"name": "Old Dam", "upstream": "passable"}},
+        {
+          "from": "Lake", "to": "Sea",
+          "barrier": {"name": "Spillway", "upstream": "blocked", "downstream": "flood_only"}
+        }
+      ],
+      "populations": [
+        {"name": "Redband", "strain": "redband", "reaches": ["Fork", "Side"]},
+        {"name": "Bull trout", "strain": "bull", "reaches": ["Side", "Head"]}
+      ]
+    }
+    `
+
+  with_tool(() => {
+    expect run_on(survey, plan_json, "waters river Lake") == CommandResult {
+      stdout: """
+        At normal level:
+          Lake
+          Fork (Redband), from Lake upstream past Old Dam
+        Only in a flood:
+          Sea, from Lake downstream past Spillway (flood only)
+          Side (Redband) (Bull trout), from Fork upstream past Weir (flood only)
+
+        """,
+    }
+  })
+}
+
 test "a name can't forge a line of the list of waters" with scenarios {
   with_tool(() => {
     name = each("Mill Pool", "Mill Weir", "Alder cutthroat")
