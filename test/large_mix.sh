@@ -2,30 +2,12 @@
 # Runs large mixes on a branching river of 100,000 reaches with no barriers. Each run takes a few
 # seconds, and would take minutes if every reach looked at every source's certificates.
 set -eu
+. "$(dirname "$0")/helpers.sh"
 
 six='{"certificates": ["d0", "d1", "d2", "d3", "d4", "d5"]}'
 
-# Writes a river with cutthroat in its last reach. The arguments are the conditions of every reach,
-# and if there's a second, those of some native rainbows that live in them all.
-write_river() {
-  awk -v own="$1" -v natives="${2-}" 'BEGIN {
-    n = 100000
-    printf "{\"reaches\": ["
-    for (i = 0; i < n; i++) printf "%s\n{\"name\": \"r%d\", \"conditions\": %s}", (i ? "," : ""), i, own
-    printf "],\n\"connections\": ["
-    for (i = 1; i < n; i++) {
-      printf "%s\n{\"from\": \"r%d\", \"to\": \"r%d\"}", (i > 1 ? "," : ""), i, int((i - 1) / 2)
-    }
-    printf "],\n\"populations\": ["
-    if (natives) {
-      printf "{\"name\": \"Redband\", \"strain\": \"rainbow\", \"conditions\": %s, ", natives
-      printf "\"reaches\": ["
-      for (i = 0; i < n; i++) printf "%s\"r%d\"", (i ? ", " : ""), i
-      print "]},"
-    }
-    print "{\"name\": \"Natives\", \"strain\": \"cutthroat\", \"reaches\": [\"r99999\"]}]}"
-  }' > river.json
-}
+# Writes the river, with cutthroat in its last reach. The argument says who asks for certificates.
+write_tree() { write_river shape=tree_into_r0 cutthroat_in=99999-99999 "$1"; }
 
 # Writes a plan whose mix M has this many lots of fertile rainbows. Each has six year-long
 # certificates, issued on scattered days of 2027. None of those is later than December 28. The mix
@@ -54,21 +36,11 @@ write_plan() {
   }' > plan.json
 }
 
-# Runs the command, which has to refuse the mix in good time.
-expect_refusal() {
-  code=0
-  timeout 30 "$PROGRAM" "$@" > out || code=$?
-  [ "$code" != 124 ] || { echo "$*: it took more than 30 seconds"; exit 1; }
-  [ "$code" = 1 ] || { echo "$*: expected exit code 1, but got $code"; exit 1; }
-}
-
-expect_count() {
-  count=$(grep -c -- "$2" out || true)
-  [ "$count" = "$1" ] || { echo "expected $1 lines that match '$2', but got $count"; exit 1; }
-}
+# Runs the command, which has to refuse the mix in good time. If it doesn't, timeout exits with 124.
+expect_refusal() { expect_exit 1 timeout 30 "$PROGRAM" "$@"; }
 
 # Each site objects until the last certificate is issued, and after that only the cutthroat do.
-write_river "$six"
+write_tree conditions="$six"
 write_plan 60
 expect_refusal sites river.json plan.json M 2027-01-01 2027-12-31
 expect_count 199999 '^REFUSED: M '
@@ -79,8 +51,8 @@ expect_count 0 '^  To clear'
 # Ten times the lots are no trouble either, whoever asks for the certificates, and whether the mix
 # lacks them or has them. Some certificate starts or ends on nearly every day of each window.
 write_plan 600
-for asker in reach population; do
-  if [ "$asker" = reach ]; then write_river "$six"; else write_river '{}' "$six"; fi
+for asker in conditions="$six" redband="$six"; do
+  write_tree "$asker"
 
   expect_refusal sites river.json plan.json M 2027-01-01 2027-01-31
   expect_count 100000 '^REFUSED: M .* from 2027-01-01 through 2027-01-31$'
