@@ -3,8 +3,8 @@
 
 pub module
 
-import ./src/clearance as decisions
 import ./src/conditions
+import ./src/decisions
 import ./src/lots
 import ./src/names
 import ./src/needs

@@ -2,7 +2,7 @@
 import graph
 import json { Json }
 import time { Date }
-import ./clearance { Release }
+import ./decisions { Release }
 import ./lots { Lot, Source }
 import ./names { Name }
 import ./network { ReachId }

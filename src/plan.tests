@@ -1,5 +1,5 @@
-import ./clearance { decide }
 import ./conditions { Conditions }
+import ./decisions { decide }
 import ./river { RiverError, Survey, SurveyedReach }
 import ./samples { day, panics }
 

@@ -1,10 +1,10 @@
 // What the verdicts mean for the survey and the plan as the manager wrote them. The rules here use
 // only the names in those, so they also cover the code that builds a River and its Releases.
-part proofs/names
+part proofs/route_lemmas
 
 import time { Date }
-import ./clearance { Decision, Release, decide, does_harm, is_harmless }
 import ./conditions { Conditions, meets }
+import ./decisions { Decision, Release, decide, does_harm, is_harmless }
 import ./lots { Lot, Source }
 import ./network { Level, Passage, ReachId, Step }
 import ./plan { Plan, Proposal }

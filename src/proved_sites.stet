@@ -1,9 +1,9 @@
 // What `find_sites` promises a manager, in terms of what `decide` would say of each release.
 import time { Date }
-import ./clearance { Release, decide, is_harmless }
 import ./conditions {
   is_barred_from, is_required_in, is_welcome, qualifies, welcome_takes_just_certificates,
 }
+import ./decisions { Release, decide, is_harmless }
 import ./lots { Lot, Source }
 import ./names { Name }
 import ./needs { Need, is_barred_at, is_lacking, is_required_at }

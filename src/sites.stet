@@ -1,9 +1,9 @@
 // Where and when a lot may go: what `decide` would say of every site, on every day of a window.
 import time { Date }
-import ./clearance { Verdict }
 import ./conditions {
   is_welcome, lots_take_just_certificates, qualifies, welcome_takes_just_certificates,
 }
+import ./decisions { Verdict }
 import ./lots { Lot }
 import ./names { Name }
 import ./nearest { nearest_goals }

@@ -1,7 +1,7 @@
 // Words the library's answers for a person to read.
 import printf
-import ./clearance { Decision, Release }
 import ./conditions { Breach }
+import ./decisions { Decision, Release }
 import ./lots { Lot }
 import ./network { Level, ReachId, Step }
 import ./river { River }

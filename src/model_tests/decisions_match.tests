@@ -1,7 +1,7 @@
 // Compares decisions, their reports and the list of waters with the model.
 import json
 import random { Rng }
-import ../clearance { Decision, Verdict, decide }
+import ../decisions { Decision, Verdict, decide }
 import ../network { Step }
 import ../plan { Plan, Proposal }
 import ../river { River, Survey, SurveyedReach }

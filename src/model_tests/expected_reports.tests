@@ -1,6 +1,6 @@
 // What each report should say. Like the model, this calls none of the library's functions.
-import ../clearance { Decision }
 import ../conditions { Breach }
+import ../decisions { Decision }
 import ../network { Level, Step }
 import ../plan { Proposal }
 import ../river { Survey, SurveyedConnection }

@@ -1,8 +1,8 @@
 // A slow model of the spec, which the tests in this folder compare the library with. It works on
 // names, as they're written in the files, and calls none of the library's functions.
 import time { Date }
-import ../clearance { Verdict }
 import ../conditions { Breach, Conditions, Fault }
+import ../decisions { Verdict }
 import ../lots { Certificate, Source }
 import ../names { Name }
 import ../needs { Need }

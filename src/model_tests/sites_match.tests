@@ -1,6 +1,6 @@
 // Compares a lot's sites and their report with the model, which proposes each day in turn.
 import random { Rng }
-import ../clearance { Verdict }
+import ../decisions { Verdict }
 import ../river { River }
 import ../sites { Site, find_sites }
 import ../text_report { describe_sites }
