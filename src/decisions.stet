@@ -111,14 +111,15 @@ pub fn decide(river: River, release: Release) -> Decision {
 
   normal = Spread.new(river.network, release.site, :normal)
   normal_objectors = find_objectors(river, release, normal)
-  if not normal_objectors.is_empty() { return refuse(river, release, normal, normal_objectors) }
+  if not normal_objectors.is_empty() {
+    return hold_back(:refused, river, release, normal, normal_objectors)
+  }
 
   flood = Spread.new(river.network, release.site, :flood)
   flood_objectors = find_objectors(river, release, flood)
   if not flood_objectors.is_empty() {
-    refusal = refuse(river, release, flood, flood_objectors)
     screens = find_screens(river.network, normal, flood_objectors)
-    return Decision { ..refusal, verdict: :conditional, screens }
+    return hold_back(:conditional, river, release, flood, flood_objectors, screens)
   }
 
   if nearest_with_conditions(river, normal) is some(id) { return allow(normal, id) }
@@ -191,15 +192,24 @@ fn nearest_with_conditions(river: River, spread: Spread) -> ReachId? {
   nearest
 }
 
-fn refuse(river: River, release: Release, spread: Spread, objectors: [ReachId]) -> Decision {
+// A decision that the nearest of these objectors stands in the release's way.
+fn hold_back(
+  verdict: Verdict,
+  river: River,
+  release: Release,
+  spread: Spread,
+  objectors: [ReachId],
+  take screens: List<Step> = [],
+) -> Decision {
   nearest = objectors[0]
   Decision {
-    verdict: :refused,
+    verdict,
     deciding_reach: nearest,
     path: spread.path_to(nearest),
     level: spread.level,
     breaches: river.reaches[nearest].breaches(release.lot, release.date),
     other_objectors: copy objectors[1..],
+    screens,
   }
 }
 
