@@ -102,14 +102,15 @@ pub spec fn Survey.has_reach(self, name: Str) -> Bool {
 
 // Whether each name that the survey uses means exactly one reach, and no entry is pointless.
 pub spec fn Survey.is_valid(self) -> Bool {
-  @has_distinct_reaches()
+  @has_no_twins()
     and (every connection in @connections {
       @has_reach(connection.from) and @has_reach(connection.to) and connection.from != connection.to
     })
     and every population in @populations { @has_homes_of(population) }
 }
 
-pub spec fn Survey.has_distinct_reaches(self) -> Bool {
+// Whether no two reaches' names have the same words in the same order.
+pub spec fn Survey.has_no_twins(self) -> Bool {
   every id, reach in @reaches {
     every earlier in 0..id { words_in(@reaches[earlier].name) != words_in(reach.name) }
   }
@@ -123,6 +124,7 @@ pub fn River.new(survey: Survey) -> River fails RiverError {
   claim succeeds == survey.is_valid()
   claim if succeeds { result.is_of(survey) }
 
+  survey.check_for_twins()
   ids = survey.ids_by_name()
   reaches = survey.settled_reaches(ids)
   connections = survey.connections.map(surveyed => connect(surveyed, ids))
@@ -157,13 +159,13 @@ spec fn Survey.is_indexed_by(self, ids: Map<Text, ReachId>) -> Bool {
     and every id, reach in @reaches { ids.get(reach.name) == id }
 }
 
-fn Survey.ids_by_name(self) -> Map<Text, ReachId> {
-  claim succeeds == @has_distinct_reaches()
-  claim if succeeds { @is_indexed_by(result) }
+// Refuses the first reach whose name is an earlier one's, or has the same words. A reader couldn't
+// tell such twins apart, so a population could be listed in one while the river runs by the other.
+fn Survey.check_for_twins(self) {
+  claim succeeds == @has_no_twins()
 
-  var ids = Map<Text, ReachId>(), ids_by_words = Map<List<List<Char>>, ReachId>()
+  var ids_by_words = Map<List<List<Char>>, ReachId>()
   for id, reach in @reaches {
-    invariant every name, earlier in ids { earlier < id and @reaches[earlier].name == name }
     invariant every words, earlier in ids_by_words {
       earlier < id and words_in(@reaches[earlier].name) == words
     }
@@ -172,11 +174,20 @@ fn Survey.ids_by_name(self) -> Map<Text, ReachId> {
       ids_by_words.get(split_into_words(@reaches[earlier].name)) == earlier
     }
 
-    if ids.has(reach.name) { fail RiverError.duplicate_reach(reach.name) }
     first = ids_by_words.get_or_insert(split_into_words(reach.name), id)
-    if first != id {
-      fail RiverError.twin_reaches(@reaches[first].name, reach.name)
-    }
+    if first == id { continue }
+    if @reaches[first].name == reach.name { fail RiverError.duplicate_reach(reach.name) }
+    fail RiverError.twin_reaches(@reaches[first].name, reach.name)
+  }
+}
+
+fn Survey.ids_by_name(self) -> Map<Text, ReachId> {
+  proved require @has_no_twins()
+  claim @is_indexed_by(result)
+
+  var ids = Map<Text, ReachId>()
+  for id, reach in @reaches {
+    invariant every name, earlier in ids { earlier < id and @reaches[earlier].name == name }
 
     ids[reach.name] = id
   }
