@@ -52,7 +52,8 @@ pub fn Lot.mix(name: Str, parts: [Lot]) -> Lot {
     panic("two different sources are named {repeated}")
   }
 
-  Lot { name, sources }
+  // A Name can't be blank, so making one is what refuses a blank name.
+  Lot { name: Name(name), sources }
 }
 
 fn repeated_name(sources: Set<Source>) -> Name? {

@@ -1,7 +1,7 @@
 // Text that says which thing is meant.
 
 // A strain, a disease or any other name. Two cells that were left unfilled would match each other,
-// so it's never blank. The files don't count the same characters as blank that `is_blank` does.
+// so it's never blank: it has some character besides the five that count as blank.
 pub type Name = Text where not it.chars.all(char => counts_as_blank(char)), "can't be blank"
 
 fn counts_as_blank(char: Char) -> Bool { char is ' ' | '\u{a0}' | '\t' | '\r' | '\n' }
