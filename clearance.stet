@@ -10,10 +10,12 @@ import ./src/names
 import ./src/needs
 import ./src/network
 import ./src/plan
+import ./src/reports/decision_report
+import ./src/reports/sites_report
+import ./src/reports/waters_report
 import ./src/river as rivers
 import ./src/sites as finder
 import ./src/spread
-import ./src/text_report
 import ./src/windows
 
 // A name, a strain or a disease, which is any text that isn't blank.
@@ -62,7 +64,7 @@ pub type Decision = decisions.Decision
 pub type Verdict = decisions.Verdict
 
 // How many of a decision's first lines to show, from 2 through 1000.
-pub type LineLimit = text_report.LineLimit
+pub type LineLimit = decision_report.LineLimit
 
 // Where and when a lot may go.
 pub type Window = windows.Window
@@ -82,9 +84,9 @@ pub fn decide(river: River, release: Release) -> Decision {
 // Words a decision for a person to read.
 pub fn describe_decision(river: River, release: Release, decision: Decision) -> Text {
   require release.fits(river)
-  claim result == text_report.describe_decision(river, release, decision)
+  claim result == decision_report.describe_decision(river, release, decision)
 
-  text_report.describe_decision(river, release, decision)
+  decision_report.describe_decision(river, release, decision)
 }
 
 // Gives the first lines of the same text, a count of those left out, and every crossing to screen.
@@ -95,16 +97,16 @@ pub fn describe_short_decision(
   limit: LineLimit,
 ) -> Text {
   require release.fits(river)
-  claim result == text_report.describe_short_decision(river, release, decision, limit)
+  claim result == decision_report.describe_short_decision(river, release, decision, limit)
 
-  text_report.describe_short_decision(river, release, decision, limit)
+  decision_report.describe_short_decision(river, release, decision, limit)
 }
 
 // Lists the reaches that fish can get to from a site, nearest first, and how they come to each.
 pub fn describe_waters(river: River, site: ReachId) -> Text {
   require site < river.reaches.size
 
-  text_report.describe_waters(river, site)
+  waters_report.describe_waters(river, site)
 }
 
 // Takes every reach as a release site, in the river's order, and divides the window into periods.
@@ -119,10 +121,10 @@ pub fn count_ever_allowed(sites: [Site]) -> Int { finder.count_ever_allowed(site
 
 // Words the sites that were found for a lot, for a person to read.
 pub fn describe_sites(river: River, lot: Lot, sites: [Site]) -> Text {
-  text_report.describe_sites(river, lot, sites)
+  sites_report.describe_sites(river, lot, sites)
 }
 
 // Passes the same text to `add` in pieces, so that it's never all in memory.
 pub fn write_sites<E>(river: River, lot: Lot, sites: [Site], add: fn(Str) fails E) fails E {
-  text_report.write_sites(river, lot, sites, add)
+  sites_report.write_sites(river, lot, sites, add)
 }

@@ -4,9 +4,10 @@ import random { Rng }
 import ../decisions { Decision, Verdict, decide }
 import ../network { Step }
 import ../plan { Plan, Proposal }
+import ../reports/decision_report { describe_decision, describe_short_decision }
+import ../reports/waters_report { describe_waters }
 import ../river { River, Survey, SurveyedReach }
 import ../samples { panics }
-import ../text_report { describe_decision, describe_short_decision, describe_waters }
 import ./expected_reports { expected_report, expected_short_report, expected_waters }
 import ./generators { dates, random_plan, random_survey, reach_names, survey_of_lookalikes }
 import ./model { breaches, deciding_route, distances, is_crossed, model_verdict, objectors }

@@ -1,9 +1,9 @@
 // Compares a lot's sites and their report with the model, which proposes each day in turn.
 import random { Rng }
 import ../decisions { Verdict }
+import ../reports/sites_report { describe_sites }
 import ../river { River }
 import ../sites { Site, find_sites }
-import ../text_report { describe_sites }
 import ./expected_reports { expected_sites }
 import ./generators { random_plan, random_survey_for_sites, random_window }
 import ./model { model_periods }
