@@ -16,12 +16,7 @@ pub fn describe_decision(river: River, release: Release, decision: Decision) -> 
 
   // Nothing is left out, and no name adds a line. The last part is the empty one after the last
   // line.
-  claim printed.size
-    == 4
-      + decision.path.size
-      + decision.breaches.size
-      + decision.other_objectors.size
-      + decision.screens.size
+  claim printed.size == lines_before_screens(decision) + decision.screens.size + 1
   claim every line in screen_lines(river, decision.screens) {
     printed.has(printf.replace_control_chars(line))
   }
@@ -75,6 +70,7 @@ fn left_out_line(count: Int) -> Text {
   if count == 1 { "  ... and 1 more line" } else { "  ... and {count} more lines" }
 }
 
+// The verdict, the deciding reach and the site take three lines.
 spec fn lines_before_screens(decision: Decision) -> Int {
   3 + decision.path.size + decision.breaches.size + decision.other_objectors.size
 }
@@ -121,35 +117,35 @@ fn describe_breach(breach: Breach) -> Text {
 }
 
 // A line for each screen. Those that would be printed alike give their connections' positions, or a
-// crew could take one for a repeat. Even lines with different names can be printed alike.
+// crew could take one for a repeat.
 fn screen_lines(river: River, screens: [Step]) -> List<Text> {
   claim result.size == screens.size
   claim every at, screen in screens {
-    result[at] == screen_line(river, screen) or result[at] == numbered_screen_line(river, screen)
+    any is_numbered: Bool {
+      result[at] == screen_line(screen, locate(river, screen), is_numbered)
+    }
   }
 
-  printed = screens.map(step => printf.replace_control_chars(screen_line(river, step)))
-  var counts = Map<Text, Int>()
-  for line in printed { counts.increment(line) }
-
-  List.filled_by(screens.size, at => {
-    is_unique = counts.get(printed[at]) == 1
-    if is_unique {
-      screen_line(river, screens[at])
-    } else {
-      numbered_screen_line(river, screens[at])
-    }
-  })
+  places = screens.map(screen => locate(river, screen))
+  has_lookalike = find_lookalikes(places)
+  List.filled_by(screens.size, at => screen_line(screens[at], places[at], has_lookalike[at]))
 }
 
-fn screen_line(river: River, step: Step) -> Text {
-  "  Screen first: {describe_screen(river, step)}"
+fn screen_line(screen: Step, place: Str, is_numbered: Bool) -> Text {
+  number = if is_numbered { "connection {screen.connection + 1}, " } else { "" }
+  "  Screen first: {number}{place}"
 }
 
-fn numbered_screen_line(river: River, step: Step) -> Text {
-  "  Screen first: connection {step.connection + 1}, {describe_screen(river, step)}"
-}
-
-fn describe_screen(river: River, step: Step) -> Text {
+// For example, "from Mill Pool upstream past Mill Weir (flood only) to Spring Creek".
+fn locate(river: River, step: Step) -> Text {
   "from {river.name_of(step.from)} {describe_step(river, step)}"
+}
+
+// For each text, whether another one would be printed the same. Even different texts can be, since
+// all control characters are printed alike.
+fn find_lookalikes(texts: [Text]) -> List<Bool> {
+  printed = texts.map(text => printf.replace_control_chars(text))
+  var counts = Map<Text, Int>()
+  for text in printed { counts.increment(text) }
+  printed.map(text => counts.get(text) != 1)
 }
