@@ -79,7 +79,9 @@ pub spec fn is_required_in(disease: Name, reach: Reach) -> Bool {
     or any population in reach.populations { population.conditions.certificates.has(disease) }
 }
 
-// Everything that keeps the lot out of this reach, if it's released on that date.
+// Everything that keeps the lot out of this reach, if it's released on that date. It reads every
+// source's certificates, so it's for explaining a verdict. To find which of many reaches object,
+// use objections.stet.
 pub fn Reach.breaches(self, lot: Lot, date: Date) -> List<Breach> {
   claim result.is_empty() == qualifies(lot, self, date)
 

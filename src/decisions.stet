@@ -1,9 +1,10 @@
 // Decides whether a lot may be released into a reach.
 import time { Date }
-import ./conditions { Breach, asks_anything, lots_take_just_certificates, qualifies }
+import ./conditions { Breach, asks_anything, qualifies }
 import ./lots { Lot }
 import ./names { Name }
 import ./network { Level, ReachId, Step }
+import ./objections { objectors_among }
 import ./river { River }
 import ./screens { find_screens }
 import ./spread { Spread, Swim, is_path, no_reach_is_missed }
@@ -143,12 +144,7 @@ fn find_objectors(river: River, release: Release, spread: Spread) -> List<ReachI
 
   claim result.is_empty() == is_harmless(river, release, spread.level)
 
-  certified = release.lot.certified_diseases(release.date)
-  objectors = spread.reaches.filter(id => {
-    river.reaches[id].bars_any(release.lot) or not river.reaches[id].requires_only(certified)
-  })
-
-  proof lots_take_just_certificates(release.lot, river.reaches, release.date)
+  objectors = objectors_among(river, spread.reaches, release.lot, release.date)
 
   prove every swim: Swim {
     if does_harm(river, release, spread.level, swim) {

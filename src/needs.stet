@@ -5,6 +5,7 @@ import ./lots { Lot }
 import ./names { Name }
 import ./nearest { nearest_goals }
 import ./network { Network, ReachId, Step }
+import ./objections { Bars }
 import ./paths { can_get_to, can_stay, can_step_first, marks_spread_back }
 import ./river { River }
 
@@ -45,15 +46,17 @@ pub spec fn are_needs(needs: [Need], lot: Lot, diseases: [Name], date: Date) -> 
 
 // For each site, the diseases that are required anywhere that its fish could get to, even in a
 // flood, in the order of their bytes. A site has none if certificates alone couldn't clear the lot.
-pub fn diseases_to_certify(river: River, lot: Lot) -> List<List<Name>> {
-  claim result.size == river.reaches.size
+pub fn diseases_to_certify(bars: Bars) -> List<List<Name>> {
+  spec lot = bars.lot
+  claim result.size == bars.river.reaches.size
   claim every site, diseases in result {
     every disease: Name {
-      diseases.has(disease) == is_to_certify(river, lot, site, disease)
+      diseases.has(disease) == is_to_certify(bars.river, lot, site, disease)
     }
   }
 
-  is_barred = find_barred(river, lot)
+  river = bars.river
+  is_barred = find_barred(bars)
   inlets = flood_inlets(river.network, is_barred)
 
   // Each disease is passed back from the reaches that require it, to those that lead there. That
@@ -109,12 +112,12 @@ fn in_order(diseases: Set<Name>) -> List<Name> {
   diseases.keys().sorted()
 }
 
-fn find_barred(river: River, lot: Lot) -> List<Bool> {
-  claim result.size == river.reaches.size
-  claim every site, is_barred in result { is_barred == is_barred_at(river, lot, site) }
+// For each site, whether its fish could get to a reach that bars the lot, even in a flood.
+fn find_barred(bars: Bars) -> List<Bool> {
+  claim result.size == bars.river.reaches.size
+  claim every site, is_barred in result { is_barred == is_barred_at(bars.river, bars.lot, site) }
 
-  bars_lot = river.reaches.map(reach => reach.bars_any(lot))
-  nearest_goals(river.network, :flood, bars_lot).map(goal => goal is not none)
+  nearest_goals(bars.river.network, :flood, bars.by_reach).map(goal => goal is not none)
 }
 
 // Each reach, paired with each disease that it asks about.

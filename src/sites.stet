@@ -1,14 +1,13 @@
 // Where and when a lot may go: what `decide` would say of every site, on every day of a window.
 import time { Date }
-import ./conditions {
-  is_welcome, lots_take_just_certificates, qualifies, welcome_takes_just_certificates,
-}
+import ./conditions { is_welcome, qualifies, welcome_takes_just_certificates }
 import ./decisions { Verdict }
 import ./lots { Lot }
 import ./names { Name }
 import ./nearest { nearest_goals }
 import ./needs { Need, diseases_to_certify, is_lacking, is_to_certify, needs_by_site }
 import ./network { Level, ReachId }
+import ./objections { Bars }
 import ./paths { can_get_to }
 import ./river { River }
 import ./windows { Window, holds_the_same, is_day_before, is_division }
@@ -90,12 +89,11 @@ pub fn find_sites(river: River, lot: Lot, window: Window) -> List<Site> {
       and every period in site.periods { period.is_for(river, lot, reach) }
   }
 
-  diseases = diseases_to_certify(river, lot)
-  bars_lot = river.reaches.map(reach => reach.bars_any(lot))
+  prospects = Prospects.new(river, lot)
   parts = window.steady_parts(lot)
   var sites = List.filled_by(river.reaches.size, reach => Site { reach, periods: [] })
   for done, days in parts {
-    for reach, outlook in outlooks_on(river, lot, bars_lot, diseases, days.first) {
+    for reach, outlook in prospects.outlooks_on(days.first) {
       invariant sites.size == river.reaches.size
       invariant every id, site in sites {
         site.reach == id
@@ -118,36 +116,33 @@ pub fn count_ever_allowed(sites: [Site]) -> Int {
   sites.count(site => site.periods.any(period => period.outlook.verdict is :allowed))
 }
 
-// The outlook of every site on one day, given which reaches bar the lot and each site's diseases to
-// certify.
-fn outlooks_on(
-  river: River,
-  lot: Lot,
-  bars_lot: [Bool],
-  diseases: [List<Name>],
-  date: Date,
-) -> List<Outlook> {
-  proved require bars_lot == river.reaches.map(reach => reach.bars_any(lot))
-  proved require diseases.size == river.reaches.size
-  proved require every site, listed in diseases {
+// What a river holds for a lot whatever the date: its bars, and each site's diseases to certify.
+type Prospects { bars: Bars, diseases: List<List<Name>> }
+  claim @diseases.size == @bars.river.reaches.size
+  claim every site, listed in @diseases {
     every disease: Name {
-      listed.has(disease) == is_to_certify(river, lot, site, disease)
+      listed.has(disease) == is_to_certify(@bars.river, @bars.lot, site, disease)
     }
   }
 
-  claim result.size == river.reaches.size
-  claim every site, outlook in result { outlook.is_for(river, lot, site, date) }
+fn Prospects.new(river: River, lot: Lot) -> Prospects {
+  claim identical(result.bars.river, river) and identical(result.bars.lot, lot)
 
-  certified = lot.certified_diseases(date)
-  objects = List.filled_by(river.reaches.size, id => {
-    bars_lot[id] or not river.reaches[id].requires_only(certified)
-  })
+  bars = Bars.new(river, lot)
+  diseases = diseases_to_certify(bars)
+  Prospects { bars, diseases }
+}
 
-  proof lots_take_just_certificates(lot, river.reaches, date)
-  normal = nearest_goals(river.network, :normal, objects)
-  flood = nearest_goals(river.network, :flood, objects)
-  needs = needs_by_site(lot, diseases, date)
-  List.filled_by(river.reaches.size, site => Outlook {
+// The outlook of every site on one day.
+fn Prospects.outlooks_on(self, date: Date) -> List<Outlook> {
+  claim result.size == @bars.river.reaches.size
+  claim every site, outlook in result { outlook.is_for(@bars.river, @bars.lot, site, date) }
+
+  objects = @bars.objections_on(date)
+  normal = nearest_goals(@bars.river.network, :normal, objects)
+  flood = nearest_goals(@bars.river.network, :flood, objects)
+  needs = needs_by_site(@bars.lot, @diseases, date)
+  List.filled_by(objects.size, site => Outlook {
     verdict: verdict_given(normal[site] is not none, flood[site] is not none),
     deciding_reach: normal[site] else flood[site],
     to_clear: needs[site],
