@@ -1,4 +1,6 @@
 // Which more certificates would make a release allowed.
+part proofs/needs_lemmas
+
 import time { Date }
 import ./conditions { is_barred_from, is_required_in }
 import ./lots { Lot }
@@ -11,38 +13,6 @@ import ./river { River }
 
 // A certificate that one source lacks.
 pub data Need { source: Name, disease: Name }
-
-// Whether a reach that the fish could get to, even in a flood, objects to a strain or a fertility.
-pub spec fn is_barred_at(river: River, lot: Lot, site: ReachId) -> Bool {
-  any id, reach in river.reaches {
-    can_get_to(river.network, :flood, site, id)
-      and any source in lot.sources { is_barred_from(source, reach) }
-  }
-}
-
-// Whether a reach that the fish could get to, even in a flood, asks about the disease.
-pub spec fn is_required_at(river: River, site: ReachId, disease: Name) -> Bool {
-  any id, reach in river.reaches {
-    can_get_to(river.network, :flood, site, id) and is_required_in(disease, reach)
-  }
-}
-
-pub spec fn is_to_certify(river: River, lot: Lot, site: ReachId, disease: Name) -> Bool {
-  not is_barred_at(river, lot, site) and is_required_at(river, site, disease)
-}
-
-pub spec fn is_lacking(lot: Lot, need: Need, date: Date) -> Bool {
-  any source in lot.sources {
-    source.name == need.source and not source.holds(need.disease, date)
-  }
-}
-
-// Whether these are just the certificates for those diseases that the lot lacks on that date.
-pub spec fn are_needs(needs: [Need], lot: Lot, diseases: [Name], date: Date) -> Bool {
-  every need: Need {
-    needs.has(need) == (diseases.has(need.disease) and is_lacking(lot, need, date))
-  }
-}
 
 // For each site, the diseases that are required anywhere that its fish could get to, even in a
 // flood, in the order of their bytes. A site has none if certificates alone couldn't clear the lot.
@@ -215,54 +185,36 @@ fn find_needs(lot: Lot, diseases: [Name], date: Date) -> List<Need> {
   needs
 }
 
-// Fish that can swim into a site can get to all that those released there can.
-proof fn inlets_require_as_much(river: River, site: ReachId, disease: Name) {
-  require is_required_at(river, site, disease)
-  claim every step: Step {
-    if step.to == site and river.network.can_swim(step, :flood) {
-      is_required_at(river, step.from, disease)
-    }
-  }
+// The rest of this file defines the terms that the claims above use.
 
-  prove every step: Step {
-    every end in 0..river.reaches.size {
-      if river.network.can_swim(step, :flood) and can_get_to(river.network, :flood, step.to, end) {
-        can_get_to(river.network, :flood, step.from, end)
-      }
-    }
-  } by {
-    can_step_first(river.network, :flood, step, end)
+// Whether a reach that the fish could get to, even in a flood, objects to a strain or a fertility.
+pub spec fn is_barred_at(river: River, lot: Lot, site: ReachId) -> Bool {
+  any id, reach in river.reaches {
+    can_get_to(river.network, :flood, site, id)
+      and any source in lot.sources { is_barred_from(source, reach) }
   }
 }
 
-// Once nothing is pending, a disease has been passed to every site that has to certify for it.
-proof fn no_site_is_missed(river: River, lot: Lot, has_disease: [Bool], disease: Name) {
-  require has_disease.size == river.reaches.size
-  require every id, reach in river.reaches {
-    if is_required_in(disease, reach) { has_disease[id] or is_barred_at(river, lot, id) }
+// Whether a reach that the fish could get to, even in a flood, asks about the disease.
+pub spec fn is_required_at(river: River, site: ReachId, disease: Name) -> Bool {
+  any id, reach in river.reaches {
+    can_get_to(river.network, :flood, site, id) and is_required_in(disease, reach)
   }
+}
 
-  require every step: Step {
-    if river.network.can_swim(step, :flood) and has_disease[step.to] {
-      has_disease[step.from] or is_barred_at(river, lot, step.from)
-    }
+pub spec fn is_to_certify(river: River, lot: Lot, site: ReachId, disease: Name) -> Bool {
+  not is_barred_at(river, lot, site) and is_required_at(river, site, disease)
+}
+
+pub spec fn is_lacking(lot: Lot, need: Need, date: Date) -> Bool {
+  any source in lot.sources {
+    source.name == need.source and not source.holds(need.disease, date)
   }
+}
 
-  claim every site in 0..has_disease.size {
-    if is_to_certify(river, lot, site, disease) { has_disease[site] }
+// Whether these are just the certificates for those diseases that the lot lacks on that date.
+pub spec fn are_needs(needs: [Need], lot: Lot, diseases: [Name], date: Date) -> Bool {
+  every need: Need {
+    needs.has(need) == (diseases.has(need.disease) and is_lacking(lot, need, date))
   }
-
-  prove every step: Step {
-    every end in 0..river.reaches.size {
-      if river.network.can_swim(step, :flood) and can_get_to(river.network, :flood, step.to, end) {
-        can_get_to(river.network, :flood, step.from, end)
-      }
-    }
-  } by {
-    can_step_first(river.network, :flood, step, end)
-  }
-
-  spec is_marked =
-    range_list(0, has_disease.size).map(id => has_disease[id] or is_barred_at(river, lot, id))
-  marks_spread_back(river.network, :flood, is_marked)
 }

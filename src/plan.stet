@@ -1,4 +1,6 @@
 // The hatchery's lots, and the releases that it proposes.
+part proofs/plan_lemmas
+
 import graph
 import json { Json }
 import time { Date }
@@ -31,62 +33,6 @@ PlanError is Shown {
     }
   }
 }
-
-// How many mixes there may be on the way down to a source. Unlike an Int, it has no limit.
-spec data Nesting { depth: Int }
-
-// Whether the source is the lot with this name, or is in the mix with this name at any depth.
-pub spec fn Plan.has_in_lot(self, name: Str, source: Source) -> Bool {
-  any nesting: Nesting { @has_within(name, source, nesting) }
-}
-
-spec fn Plan.has_within(self, name: Str, source: Source, nesting: Nesting) -> Bool {
-  decreases max(nesting.depth, 0)
-
-  if @lots.has(source) and source.name == name { return true }
-  inner = Nesting { depth: nesting.depth - 1 }
-  nesting.depth > 0 and any mix in @mixes {
-    mix.name == name and any part in mix.of { @has_within(part, source, inner) }
-  }
-}
-
-// Whether the lot has this name, and all the sources that the plan gives it, and no others.
-pub spec fn Plan.describes(self, name: Str, lot: Lot) -> Bool {
-  lot.name == name and every source: Source { lot.sources.has(source) == @has_in_lot(name, source) }
-}
-
-// Whether the release has the proposal's own lot, site and date.
-pub spec fn Plan.proposes(self, proposal: Proposal, river: River, release: Release) -> Bool {
-  @describes(proposal.lot, release.lot)
-    and release.site < river.reaches.size
-    and river.reaches[release.site].name == proposal.reach
-    and release.site_name == proposal.reach
-    and release.date == proposal.date
-}
-
-// Whether no name is given twice, among the lots and the mixes together.
-pub spec fn Plan.has_distinct_names(self) -> Bool {
-  names = @names()
-  every at, name in names {
-    every earlier in 0..at { names[earlier] != name }
-  }
-}
-
-// Whether every mix has parts, and each of them is a lot or a mix of the plan.
-pub spec fn Plan.has_all_parts(self) -> Bool {
-  every mix in @mixes {
-    not mix.of.is_empty() and every part in mix.of { @names().has(part) }
-  }
-}
-
-// Whether each name that the plan uses means exactly one lot or reach, and no mix is empty.
-pub spec fn Plan.has_matched_names(self, river: River) -> Bool {
-  @has_distinct_names() and @has_all_parts() and every proposal in @releases {
-    @names().has(proposal.lot) and any reach in river.reaches { reach.name == proposal.reach }
-  }
-}
-
-pub spec fn Plan.names(self) -> [Text] { @lots.map(lot => lot.name) + @mixes.map(mix => mix.name) }
 
 // Reads a plan in JSON. An unknown field is an error.
 pub fn Plan.from_json(text: [u8]) -> Plan fails json.Error { json.decode_strict<Plan>(text) }
@@ -188,31 +134,6 @@ fn Schedule.sources_of(self, name: Str) -> List<Source> {
   sources
 }
 
-// Whether every source of the inner lot is in the outer one.
-spec fn Plan.is_inside(self, inner: Str, outer: Str) -> Bool {
-  every source: Source {
-    if @has_in_lot(inner, source) { @has_in_lot(outer, source) }
-  }
-}
-
-// Whether each lot that's been seen is among the sources, and each mix's parts are seen or pending.
-spec fn Plan.is_explored(self, seen: Set<Text>, pending: [Text], sources: [Source]) -> Bool {
-  (every lot in @lots {
-    if seen.has(lot.name) { sources.has(lot) }
-  })
-    and every mix in @mixes {
-      if seen.has(mix.name) {
-        every part in mix.of { seen.has(part) or pending.has(part) }
-      }
-    }
-}
-
-// Whether the map leads from each name to its position in `names`, and has nothing else.
-spec fn Plan.is_indexed_by(self, positions: Map<Text, Size>) -> Bool {
-  (every name, at in positions { at < @names().size and @names()[at] == name })
-    and every at, name in @names() { positions.get(name) == at }
-}
-
 fn Plan.positions_by_name(self) -> Map<Text, Size> {
   claim succeeds == @has_distinct_names()
   claim if succeeds { @is_indexed_by(result) }
@@ -249,57 +170,60 @@ fn mix_on_cycle(mixes: [Mix]) -> Text? {
   if graph.dependency_order(names.keys(), edges) is :cycle(cycle) { cycle[0] } else { none }
 }
 
-// A lot that isn't a mix has one source.
-proof fn lot_has_only_itself(plan: Plan, source: Source, other: Source) {
-  require plan.has_distinct_names() and plan.lots.has(source)
-  claim plan.has_in_lot(source.name, other) == (other == source)
+// The rest of this file defines the terms that the claims above use.
+
+// How many mixes there may be on the way down to a source. Unlike an Int, it has no limit.
+spec data Nesting { depth: Int }
+
+// Whether the source is the lot with this name, or is in the mix with this name at any depth.
+pub spec fn Plan.has_in_lot(self, name: Str, source: Source) -> Bool {
+  any nesting: Nesting { @has_within(name, source, nesting) }
 }
 
-// A source is in a mix exactly when it's in one of the parts, with one less level of nesting.
-proof fn mix_has_what_its_parts_have(plan: Plan, mix: Mix, source: Source) {
-  require plan.has_distinct_names() and plan.mixes.has(mix)
-  claim plan.has_in_lot(mix.name, source) == any part in mix.of { plan.has_in_lot(part, source) }
-
-  prove every nesting: Nesting {
-    if any part in mix.of { plan.has_within(part, source, nesting) } {
-      plan.has_in_lot(mix.name, source)
-    }
-  } by {
-    prove plan.has_within(mix.name, source, Nesting { depth: max(nesting.depth, 0) + 1 })
-  }
-}
-
-proof fn parts_are_inside(plan: Plan, mix: Mix) {
-  require plan.has_distinct_names() and plan.mixes.has(mix)
-  claim every part in mix.of { plan.is_inside(part, mix.name) }
-
-  prove every source: Source {
-    plan.has_in_lot(mix.name, source) == any part in mix.of { plan.has_in_lot(part, source) }
-  } by {
-    mix_has_what_its_parts_have(plan, mix, source)
-  }
-}
-
-// Once nothing is pending, the search has every source of each name that it saw, at any depth.
-proof fn no_source_is_missed(
-  plan: Plan,
-  seen: Set<Text>,
-  sources: [Source],
-  name: Str,
-  source: Source,
-  nesting: Nesting,
-) {
-  require plan.is_explored(seen, [], sources)
-  claim if seen.has(name) and plan.has_within(name, source, nesting) { sources.has(source) }
-
+spec fn Plan.has_within(self, name: Str, source: Source, nesting: Nesting) -> Bool {
   decreases max(nesting.depth, 0)
 
-  if nesting.depth > 0 {
-    inner = Nesting { depth: nesting.depth - 1 }
-    prove every part: Text {
-      if seen.has(part) and plan.has_within(part, source, inner) { sources.has(source) }
-    } by {
-      no_source_is_missed(plan, seen, sources, part, source, inner)
-    }
+  if @lots.has(source) and source.name == name { return true }
+  inner = Nesting { depth: nesting.depth - 1 }
+  nesting.depth > 0 and any mix in @mixes {
+    mix.name == name and any part in mix.of { @has_within(part, source, inner) }
   }
 }
+
+// Whether the lot has this name, and all the sources that the plan gives it, and no others.
+pub spec fn Plan.describes(self, name: Str, lot: Lot) -> Bool {
+  lot.name == name and every source: Source { lot.sources.has(source) == @has_in_lot(name, source) }
+}
+
+// Whether the release has the proposal's own lot, site and date.
+pub spec fn Plan.proposes(self, proposal: Proposal, river: River, release: Release) -> Bool {
+  @describes(proposal.lot, release.lot)
+    and release.site < river.reaches.size
+    and river.reaches[release.site].name == proposal.reach
+    and release.site_name == proposal.reach
+    and release.date == proposal.date
+}
+
+// Whether no name is given twice, among the lots and the mixes together.
+pub spec fn Plan.has_distinct_names(self) -> Bool {
+  names = @names()
+  every at, name in names {
+    every earlier in 0..at { names[earlier] != name }
+  }
+}
+
+// Whether every mix has parts, and each of them is a lot or a mix of the plan.
+pub spec fn Plan.has_all_parts(self) -> Bool {
+  every mix in @mixes {
+    not mix.of.is_empty() and every part in mix.of { @names().has(part) }
+  }
+}
+
+// Whether each name that the plan uses means exactly one lot or reach, and no mix is empty.
+pub spec fn Plan.has_matched_names(self, river: River) -> Bool {
+  @has_distinct_names() and @has_all_parts() and every proposal in @releases {
+    @names().has(proposal.lot) and any reach in river.reaches { reach.name == proposal.reach }
+  }
+}
+
+pub spec fn Plan.names(self) -> [Text] { @lots.map(lot => lot.name) + @mixes.map(mix => mix.name) }

@@ -116,6 +116,30 @@ pub proof fn listed_natives_are_never_hybridized(
   verdict_follows_the_files(case)
 }
 
+// The reported path leads from the proposed site to the deciding reach, by surveyed connections.
+pub proof fn path_follows_the_survey(case: Case, decision: Decision) {
+  require case.is_faithful() and decision == decide(case.river, case.release)
+  claim is_route(
+    case.survey,
+    decision.level,
+    case.proposal.reach,
+    names_passed(case.river, decision.path),
+    name_at(case.river, decision.deciding_reach),
+  )
+
+  path_is_a_route(
+    case.survey, case.river, decision.level, case.release.site, decision.path,
+    decision.deciding_reach,
+  )
+}
+
+// A proof needs a name for any id, though a path only has the river's own.
+pub spec fn name_at(river: River, id: ReachId) -> Text { river.reaches.get(id)?.name else "" }
+
+pub spec fn names_passed(river: River, steps: [Step]) -> [Text] {
+  steps.map(step => name_at(river, step.from))
+}
+
 // Whether the text has anything but spaces, no-break spaces, tabs, carriage returns and line feeds.
 pub spec fn is_filled(text: Str) -> Bool {
   any char in text.chars {
@@ -145,28 +169,4 @@ pub proof fn no_blank_gets_a_verdict(river: River, release: Release) {
 // Every report can say which lot it's about, however the lot was made.
 pub proof fn no_lot_is_nameless(lot: Lot) {
   claim is_filled(lot.name) and every source in lot.sources { is_filled(source.name) }
-}
-
-// The reported path leads from the proposed site to the deciding reach, by surveyed connections.
-pub proof fn path_follows_the_survey(case: Case, decision: Decision) {
-  require case.is_faithful() and decision == decide(case.river, case.release)
-  claim is_route(
-    case.survey,
-    decision.level,
-    case.proposal.reach,
-    names_passed(case.river, decision.path),
-    name_at(case.river, decision.deciding_reach),
-  )
-
-  path_is_a_route(
-    case.survey, case.river, decision.level, case.release.site, decision.path,
-    decision.deciding_reach,
-  )
-}
-
-// A proof needs a name for any id, though a path only has the river's own.
-pub spec fn name_at(river: River, id: ReachId) -> Text { river.reaches.get(id)?.name else "" }
-
-pub spec fn names_passed(river: River, steps: [Step]) -> [Text] {
-  steps.map(step => name_at(river, step.from))
 }

@@ -1,4 +1,6 @@
 // Where and when a lot may go: what `decide` would say of every site, on every day of a window.
+part proofs/sites_lemmas
+
 import time { Date }
 import ./conditions { is_welcome, qualifies, welcome_takes_just_certificates }
 import ./decisions { Verdict }
@@ -28,57 +30,6 @@ pub data Period { days: Window, outlook: Outlook }
 
 // A reach as a release site. Its periods divide the window, earliest first.
 pub data Site { reach: ReachId, periods: List<Period> }
-
-// Whether fish can get from the site to this reach, and the lot doesn't qualify for it.
-pub spec fn is_objector(
-  river: River,
-  lot: Lot,
-  site: ReachId,
-  date: Date,
-  level: Level,
-  id: ReachId,
-) -> Bool {
-  id < river.reaches.size
-    and can_get_to(river.network, level, site, id)
-    and not qualifies(lot, river.reaches[id], date)
-}
-
-pub spec fn has_objector(river: River, lot: Lot, site: ReachId, date: Date, level: Level) -> Bool {
-  any id in 0..river.reaches.size { is_objector(river, lot, site, date, level, id) }
-}
-
-// Whether this is the outlook for releasing the lot at that site on that date.
-pub spec fn Outlook.is_for(self, river: River, lot: Lot, site: ReachId, date: Date) -> Bool {
-  opaque
-
-  is_clear_normally = not has_objector(river, lot, site, date, :normal)
-  is_verdict_right = match @verdict {
-    :allowed => is_clear_normally
-      and not has_objector(river, lot, site, date, :flood)
-      and @deciding_reach is none
-    :conditional => is_clear_normally
-      and @deciding_reach is some(id)
-      and is_objector(river, lot, site, date, :flood, id)
-    :refused => @deciding_reach is some(id) and is_objector(river, lot, site, date, :normal, id)
-  }
-
-  is_verdict_right and every need: Need {
-    @to_clear.has(need)
-      == (is_to_certify(river, lot, site, need.disease) and is_lacking(lot, need, date))
-  }
-}
-
-pub spec fn Period.is_for(self, river: River, lot: Lot, site: ReachId) -> Bool {
-  every date: Date {
-    if @days.has(date) { @outlook.is_for(river, lot, site, date) }
-  }
-}
-
-// Whether the periods run from `first` through `last`, and none could be joined to the next.
-pub spec fn are_longest_runs(periods: [Period], first: Date, last: Date) -> Bool {
-  is_division(periods.map(period => period.days), first, last)
-    and every at in 1..periods.size { periods[at - 1].outlook != periods[at].outlook }
-}
 
 // Takes every reach as a release site, in the river's order.
 pub fn find_sites(river: River, lot: Lot, window: Window) -> List<Site> {
@@ -167,88 +118,55 @@ fn extend(edit periods: List<Period>, take next: Period) {
   }
 }
 
-spec fn is_extended(before: [Period], after: [Period], next: Period) -> Bool {
-  opaque
+// The rest of this file defines the terms that the claims above use.
 
-  if before.last() is some(last) and last.outlook == next.outlook {
-    after.size == before.size
-      and after[..after.size - 1] == before[..before.size - 1]
-      and after[after.size - 1].outlook == next.outlook
-      and after[after.size - 1].days.first == last.days.first
-      and after[after.size - 1].days.last == next.days.last
-  } else {
-    after == before + [next]
-  }
-}
-
-// What holds of a site's periods once this many of the window's parts have been added.
-spec fn is_done(
-  periods: [Period],
+// Whether fish can get from the site to this reach, and the lot doesn't qualify for it.
+pub spec fn is_objector(
   river: River,
   lot: Lot,
   site: ReachId,
-  parts: [Window],
-  count: Int,
+  date: Date,
+  level: Level,
+  id: ReachId,
 ) -> Bool {
+  id < river.reaches.size
+    and can_get_to(river.network, level, site, id)
+    and not qualifies(lot, river.reaches[id], date)
+}
+
+pub spec fn has_objector(river: River, lot: Lot, site: ReachId, date: Date, level: Level) -> Bool {
+  any id in 0..river.reaches.size { is_objector(river, lot, site, date, level, id) }
+}
+
+// Whether this is the outlook for releasing the lot at that site on that date.
+pub spec fn Outlook.is_for(self, river: River, lot: Lot, site: ReachId, date: Date) -> Bool {
   opaque
 
-  if not (0 < count <= parts.size) { return periods.is_empty() }
-  are_longest_runs(periods, parts[0].first, parts[count - 1].last)
-    and every period in periods { period.is_for(river, lot, site) }
-}
+  is_clear_normally = not has_objector(river, lot, site, date, :normal)
+  is_verdict_right = match @verdict {
+    :allowed => is_clear_normally
+      and not has_objector(river, lot, site, date, :flood)
+      and @deciding_reach is none
+    :conditional => is_clear_normally
+      and @deciding_reach is some(id)
+      and is_objector(river, lot, site, date, :flood, id)
+    :refused => @deciding_reach is some(id) and is_objector(river, lot, site, date, :normal, id)
+  }
 
-proof fn one_more_is_done(
-  before: [Period],
-  after: [Period],
-  next: Period,
-  river: River,
-  lot: Lot,
-  site: ReachId,
-  parts: [Window],
-  count: Size,
-) {
-  require count < parts.size and next.days == parts[count] and next.is_for(river, lot, site)
-  require count == 0 or is_day_before(parts[count - 1].last, next.days.first)
-  require is_done(before, river, lot, site, parts, count) and is_extended(before, after, next)
-  claim is_done(after, river, lot, site, parts, count + 1)
-
-  prove are_longest_runs(after, parts[0].first, next.days.last)
-  prove after[after.size - 1].is_for(river, lot, site)
-  prove every period in after { period.is_for(river, lot, site) }
-}
-
-// What's right on the first of some steady days is right on all of them.
-proof fn outlook_lasts(river: River, lot: Lot, site: ReachId, period: Period) {
-  require period.days.is_steady(lot) and period.outlook.is_for(river, lot, site, period.days.first)
-  claim period.is_for(river, lot, site)
-
-  prove every date: Date {
-    if period.days.has(date) { period.outlook.is_for(river, lot, site, date) }
-  } by {
-    outlook_is_the_same(river, lot, site, period.outlook, period.days.first, date)
+  is_verdict_right and every need: Need {
+    @to_clear.has(need)
+      == (is_to_certify(river, lot, site, need.disease) and is_lacking(lot, need, date))
   }
 }
 
-proof fn outlook_is_the_same(
-  river: River,
-  lot: Lot,
-  site: ReachId,
-  outlook: Outlook,
-  one: Date,
-  other: Date,
-) {
-  require holds_the_same(lot, one, other) and outlook.is_for(river, lot, site, one)
-  claim outlook.is_for(river, lot, site, other)
-
-  prove every reach in river.reaches {
-    every source in lot.sources {
-      is_welcome(source, reach, one) == is_welcome(source, reach, other)
-    }
-  } by {
-    // On either day, a welcome depends on the date only through the certificates that are held.
-    welcome_takes_just_certificates(source, reach, one)
-    welcome_takes_just_certificates(source, reach, other)
+pub spec fn Period.is_for(self, river: River, lot: Lot, site: ReachId) -> Bool {
+  every date: Date {
+    if @days.has(date) { @outlook.is_for(river, lot, site, date) }
   }
+}
 
-  prove every reach in river.reaches { qualifies(lot, reach, one) == qualifies(lot, reach, other) }
+// Whether the periods run from `first` through `last`, and none could be joined to the next.
+pub spec fn are_longest_runs(periods: [Period], first: Date, last: Date) -> Bool {
+  is_division(periods.map(period => period.days), first, last)
+    and every at in 1..periods.size { periods[at - 1].outlook != periods[at].outlook }
 }
