@@ -189,27 +189,22 @@ pub proof fn mix_qualifies_as_its_parts_do(name: Str, parts: [Lot], reach: Reach
   }
 }
 
-// A reach can only object to a source's strain, its fertility or a certificate that it lacks.
-pub proof fn welcome_takes_just_certificates(source: Source, reach: Reach, date: Date) {
-  claim is_welcome(source, reach, date)
-    == (not is_barred_from(source, reach) and every disease: Name {
-      if is_required_in(disease, reach) { source.holds(disease, date) }
-    })
+pub spec fn is_unbarred_and_certified(source: Source, reach: Reach, date: Date) -> Bool {
+  not is_barred_from(source, reach) and every disease: Name {
+    if is_required_in(disease, reach) { source.holds(disease, date) }
+  }
 }
 
-// So a reach needn't look at each source's certificates, given the diseases that they all cover.
+// A reach can only object to a source's strain, its fertility or a certificate that it lacks.
+proof fn welcome_takes_just_certificates(source: Source, reach: Reach, date: Date) {
+  claim is_welcome(source, reach, date) == is_unbarred_and_certified(source, reach, date)
+}
+
+// The same goes for each source of a lot, at each of these reaches.
 pub proof fn lots_take_just_certificates(lot: Lot, reaches: [Reach], date: Date) {
   claim every reach in reaches {
-    qualifies(lot, reach, date)
-      == (not reach.bars_any(lot) and reach.requires_only(lot.certified_diseases(date)))
-  }
-
-  prove every reach in reaches {
     every source in lot.sources {
-      is_welcome(source, reach, date)
-        == (not is_barred_from(source, reach) and every disease: Name {
-          if is_required_in(disease, reach) { source.holds(disease, date) }
-        })
+      is_welcome(source, reach, date) == is_unbarred_and_certified(source, reach, date)
     }
   } by {
     welcome_takes_just_certificates(source, reach, date)

@@ -8,7 +8,7 @@ import ./names { Name }
 import ./nearest { nearest_goals }
 import ./network { Network, ReachId, Step }
 import ./objections { Bars }
-import ./paths { can_get_to, can_stay, can_step_first, marks_spread_back }
+import ./paths { can_get_to, can_stay, every_step_leads_on, marks_spread_back }
 import ./river { River }
 
 // A certificate that one source lacks.

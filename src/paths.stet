@@ -28,6 +28,19 @@ pub proof fn can_step_first(network: Network, level: Level, step: Step, end: Rea
   }
 }
 
+// Fish that can take a step can get to all that they could from its end.
+pub proof fn every_step_leads_on(network: Network, level: Level) {
+  claim every step: Step {
+    every end: ReachId {
+      if network.can_swim(step, level) and can_get_to(network, level, step.to, end) {
+        can_get_to(network, level, step.from, end)
+      }
+    }
+  } by {
+    can_step_first(network, level, step, end)
+  }
+}
+
 proof fn path_can_start_earlier(
   network: Network,
   level: Level,

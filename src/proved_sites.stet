@@ -1,8 +1,6 @@
 // What `find_sites` promises a manager, in terms of what `decide` would say of each release.
 import time { Date }
-import ./conditions {
-  is_barred_from, is_required_in, is_welcome, qualifies, welcome_takes_just_certificates,
-}
+import ./conditions { lots_take_just_certificates, qualifies }
 import ./decisions { Release, decide, is_harmless }
 import ./lots { Lot, Source }
 import ./names { Name }
@@ -162,16 +160,7 @@ proof fn objector_takes_a_bar_or_a_need(river: River, lot: Lot, site: ReachId, d
   claim has_objector(river, lot, site, date, :flood)
     == (is_barred_at(river, lot, site) or lacks_any(river, lot, site, date))
 
-  prove every reach in river.reaches {
-    every source in lot.sources {
-      is_welcome(source, reach, date)
-        == (not is_barred_from(source, reach) and every disease: Name {
-          if is_required_in(disease, reach) { source.holds(disease, date) }
-        })
-    }
-  } by {
-    welcome_takes_just_certificates(source, reach, date)
-  }
+  lots_take_just_certificates(lot, river.reaches, date)
 }
 
 proof fn gains_leave_the_rest(

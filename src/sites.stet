@@ -2,7 +2,7 @@
 part proofs/sites_lemmas
 
 import time { Date }
-import ./conditions { is_welcome, qualifies, welcome_takes_just_certificates }
+import ./conditions { lots_take_just_certificates, qualifies }
 import ./decisions { Verdict }
 import ./lots { Lot }
 import ./names { Name }

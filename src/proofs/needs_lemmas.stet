@@ -10,15 +10,7 @@ proof fn inlets_require_as_much(river: River, site: ReachId, disease: Name) {
     }
   }
 
-  prove every step: Step {
-    every end in 0..river.reaches.size {
-      if river.network.can_swim(step, :flood) and can_get_to(river.network, :flood, step.to, end) {
-        can_get_to(river.network, :flood, step.from, end)
-      }
-    }
-  } by {
-    can_step_first(river.network, :flood, step, end)
-  }
+  every_step_leads_on(river.network, :flood)
 }
 
 // Once nothing is pending, a disease has been passed to every site that has to certify for it.
@@ -38,16 +30,7 @@ proof fn no_site_is_missed(river: River, lot: Lot, has_disease: [Bool], disease:
     if is_to_certify(river, lot, site, disease) { has_disease[site] }
   }
 
-  prove every step: Step {
-    every end in 0..river.reaches.size {
-      if river.network.can_swim(step, :flood) and can_get_to(river.network, :flood, step.to, end) {
-        can_get_to(river.network, :flood, step.from, end)
-      }
-    }
-  } by {
-    can_step_first(river.network, :flood, step, end)
-  }
-
+  every_step_leads_on(river.network, :flood)
   spec is_marked =
     range_list(0, has_disease.size).map(id => has_disease[id] or is_barred_at(river, lot, id))
   marks_spread_back(river.network, :flood, is_marked)

@@ -74,15 +74,8 @@ proof fn outlook_is_the_same(
   require holds_the_same(lot, one, other) and outlook.is_for(river, lot, site, one)
   claim outlook.is_for(river, lot, site, other)
 
-  prove every reach in river.reaches {
-    every source in lot.sources {
-      is_welcome(source, reach, one) == is_welcome(source, reach, other)
-    }
-  } by {
-    // On either day, a welcome depends on the date only through the certificates that are held.
-    welcome_takes_just_certificates(source, reach, one)
-    welcome_takes_just_certificates(source, reach, other)
-  }
-
+  // On either day, a welcome depends on the date only through the certificates that are held.
+  lots_take_just_certificates(lot, river.reaches, one)
+  lots_take_just_certificates(lot, river.reaches, other)
   prove every reach in river.reaches { qualifies(lot, reach, one) == qualifies(lot, reach, other) }
 }
