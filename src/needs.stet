@@ -18,6 +18,7 @@ pub data Need { source: Name, disease: Name }
 // flood, in the order of their bytes. A site has none if certificates alone couldn't clear the lot.
 pub fn diseases_to_certify(bars: Bars) -> List<List<Name>> {
   spec lot = bars.lot
+
   claim result.size == bars.river.reaches.size
   claim every site, diseases in result {
     every disease: Name {
@@ -33,25 +34,8 @@ pub fn diseases_to_certify(bars: Bars) -> List<List<Name>> {
   // stops at a barred site, since whatever leads to one is barred too.
   var pending = requirements(river), diseases = List.filled(river.reaches.size, Set<Name>())
   while pending.pop() is some((site, disease)) {
-    invariant diseases.size == river.reaches.size
-    invariant every (id, each) in pending { id < diseases.size and is_required_at(river, id, each) }
-    invariant every id, found in diseases {
-      every each in found { not is_barred[id] and is_required_at(river, id, each) }
-    }
-
-    invariant every id, reach in river.reaches {
-      every each: Name {
-        if is_required_in(each, reach) and not is_barred[id] {
-          diseases[id].has(each) or pending.has((id, each))
-        }
-      }
-    }
-
-    invariant every id, found in diseases {
-      every each in found {
-        every inlet in inlets[id] { diseases[inlet].has(each) or pending.has((inlet, each)) }
-      }
-    }
+    invariant is_all_required(river, is_barred, diseases, pending)
+    invariant is_none_lost(river, is_barred, inlets, diseases, pending)
 
     if is_barred[site] or not diseases[site].add(disease) { continue }
     proof inlets_require_as_much(river, site, disease)

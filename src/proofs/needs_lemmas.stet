@@ -1,6 +1,48 @@
 // What the proofs need, to follow each disease as it's passed back through the river.
 part of needs
 
+// Whether each disease that's found or pending for a site is really required there.
+spec fn is_all_required(
+  river: River,
+  is_barred: [Bool],
+  diseases: [Set<Name>],
+  pending: [(ReachId, Name)],
+) -> Bool {
+  is_barred.size == diseases.size
+    and (every (id, each) in pending { id < diseases.size and is_required_at(river, id, each) })
+    and every id, found in diseases {
+      every each in found { not is_barred[id] and is_required_at(river, id, each) }
+    }
+}
+
+// Whether each site has its own reach's diseases and those of the sites that it leads to, found or
+// pending. A barred site needn't.
+spec fn is_none_lost(
+  river: River,
+  is_barred: [Bool],
+  inlets: [List<ReachId>],
+  diseases: [Set<Name>],
+  pending: [(ReachId, Name)],
+) -> Bool {
+  is_barred.size == river.reaches.size
+    and inlets.size == river.reaches.size
+    and diseases.size == river.reaches.size
+    and (every id, reach in river.reaches {
+      every each: Name {
+        if is_required_in(each, reach) and not is_barred[id] {
+          diseases[id].has(each) or pending.has((id, each))
+        }
+      }
+    })
+    and every id, found in diseases {
+      every each in found {
+        every inlet in inlets[id] {
+          inlet < diseases.size and (diseases[inlet].has(each) or pending.has((inlet, each)))
+        }
+      }
+    }
+}
+
 // Fish that can swim into a site can get to all that those released there can.
 proof fn inlets_require_as_much(river: River, site: ReachId, disease: Name) {
   require is_required_at(river, site, disease)
