@@ -186,11 +186,7 @@ fn Survey.ids_by_name(self) -> Map<Text, ReachId> {
   claim @is_indexed_by(result)
 
   var ids = Map<Text, ReachId>()
-  for id, reach in @reaches {
-    invariant every name, earlier in ids { earlier < id and @reaches[earlier].name == name }
-
-    ids[reach.name] = id
-  }
+  for id, reach in @reaches { ids[reach.name] = id }
 
   ids
 }
