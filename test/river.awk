@@ -2,7 +2,7 @@
 # NAME=VALUE, and only the shape has to be given.
 #
 #   shape          chain_from_r0, chain_into_r0, tree_into_r0 or star_into_r0
-#   conditions     the JSON of each reach's conditions, where # stands for the reach's number
+#   conditions     the JSON of each reach's conditions, where one # may stand for the reach's number
 #   conditions_in  the number of the one reach that has them, if they don't all
 #   barrier        the JSON of each connection's barrier
 #   barrier_at     the position of the one connection that has it, from 1, if they don't all
@@ -30,9 +30,12 @@ function name(number) { return "\"r" number "\"" }
 # A field that follows others in an object. It's left out if it has no value.
 function field(key, value) { return value == "" ? "" : ", \"" key "\": " value }
 
-function reach(number,    own) {
+function reach(number,    own, at) {
   if (conditions_in == "" || conditions_in == number) own = conditions
-  gsub(/#/, number, own)
+
+  # This avoids gsub, which takes half a minute in mawk when each replacement is different.
+  at = index(own, "#")
+  if (at) own = substr(own, 1, at - 1) number substr(own, at + 1)
   return "{\"name\": " name(number) field("conditions", own) "}"
 }
 
