@@ -232,7 +232,7 @@ lines, even if they haven't changed. With 60 such lines for every site, that yea
 Each rule below says how it's checked. A proof covers every input, but it's about the answers that
 the program gives, so it doesn't rule out a panic or a hang. The proofs start at the survey and the
 plan as they come out of the JSON reader. Where a rule is tested "against the model", the program is
-compared with a slow, separate version of it on thousands of small random rivers and plans. To run
+compared with a slow, separate version of it on 500 or more small random rivers and plans. To run
 all of the checks, use `stet prove --thorough` and then `stet test --thorough --scripts`.
 
 - **Verdicts.** It's proved that a release is allowed exactly when every source of its lot qualifies
